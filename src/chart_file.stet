@@ -1,8 +1,8 @@
-// Reads the binary files that FORMAT.md describes.
+// Reads and writes the binary files that FORMAT.md describes.
 import crc
 import cursor { ByteOrder, Cursor }
 import ./chart { Chart, Kind, Mark, Route }
-import ./plotter { Plotter, limits_of, old_letter }
+import ./plotter { Plotter, limits_of, old_byte, old_letter }
 import ./position { Latitude, Longitude, Position }
 
 const magic = "FPLT"
@@ -119,6 +119,57 @@ fn read_name(edit input: Cursor, plotter: Plotter) -> Text {
       size = Int(input.u8())
       if size > plotter.name_size { fail Damage.bad_name }
       copy input.bytes(size).utf8() else fail Damage.bad_name
+    }
+  }
+}
+
+// The chart has to be one that the plotter can store exactly. The bytes are read back before
+// they're returned, so a chart that isn't can't become a file with other positions or names.
+pub fn encode(chart: Chart, plotter: Plotter) -> List<u8> {
+  claim decode(result) == ChartFile { plotter, chart }
+
+  var out = concat([magic, [plotter.revision]])
+  put_u16(edit out, chart.marks.size, plotter)
+  put_u16(edit out, chart.routes.size, plotter)
+  for index, mark in chart.marks {
+    // Ids are given afresh, so no gap among them shows where a private mark was.
+    put_u16(edit out, index + 1, plotter)
+    put_angle(edit out, mark.position.latitude, plotter)
+    put_angle(edit out, mark.position.longitude, plotter)
+    out.push(mark.kind.code)
+    out.push(if mark.is_private { 1 } else { 0 })
+    put_name(edit out, mark.name, plotter)
+  }
+
+  for route in chart.routes {
+    put_name(edit out, route.name, plotter)
+    out.push(u8(route.stops.size))
+    for stop in route.stops { put_u16(edit out, stop + 1, plotter) }
+  }
+
+  out.extend(checksum(out, plotter))
+
+  read_back = decode(out) catch damage { panic("the new file is unreadable: {damage.message}") }
+  if read_back != (ChartFile { plotter, chart }) { panic("the new file doesn't match its chart") }
+  out
+}
+
+fn put_u16(edit out: List<u8>, number: Int, plotter: Plotter) {
+  if byte_order(plotter) is :big { out.put_be16(u16(number)) } else { out.put_le16(u16(number)) }
+}
+
+fn put_angle(edit out: List<u8>, ticks: Int, plotter: Plotter) {
+  out.extend(u32_bytes(u32.wrap(i32(ticks / plotter.unit)), plotter))
+}
+
+fn put_name(edit out: List<u8>, name: Str, plotter: Plotter) {
+  match plotter {
+    :old => for letter in name.pad_end(plotter.name_size).chars {
+      out.push(old_byte(letter) else panic("a name was made for another plotter"))
+    }
+    :new => {
+      out.push(u8(name.size))
+      out.extend(name)
     }
   }
 }

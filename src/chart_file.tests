@@ -106,3 +106,37 @@ test "damage behind a good checksum never panics" (is_old: Bool, changes: List<(
   for (at, byte) in changes { body[Int(at) % body.size] = byte }
   _ = decode(sealed(body)) catch _ {}
 }
+
+test "writes the same layout that it reads, with new ids" {
+  var old_file = old_body(), new_file = new_body()
+  (old_file[10], old_file[30], old_file[59], old_file[61]) = (1, 2, 2, 1)
+  (new_file[9], new_file[32]) = (1, 1)
+  expect encode(decode(sealed(old_body())).chart, :old) == sealed(old_file)
+  expect encode(decode(sealed(new_body())).chart, :new) == sealed(new_file)
+}
+
+test "any position that a plotter can store reads back" (
+  plotter: Plotter,
+  marks: List<(Kind, Position, Bool)>,
+) {
+  chart = Chart {
+    marks: marks.map(((kind, position, is_private)) => {
+      Mark { name: "ÆØÅ-1/#.", kind, position: position.rounded(plotter.unit), is_private }
+    }),
+    routes: [Route { name: "", stops: [] }],
+  }
+
+  expect decode(encode(chart, plotter)).chart == chart
+}
+
+test "the fullest file has the largest size that's read" {
+  limits = limits_of(:new)
+  name = "x".repeat(Plotter.new.name_size)
+  mark = Mark { name, kind: :wreck, position: Position { latitude: 0, longitude: 0 } }
+  chart = Chart {
+    marks: List.filled(limits.marks, mark),
+    routes: List.filled(limits.routes, Route { name, stops: List.filled(limits.stops, 0) }),
+  }
+
+  expect encode(chart, :new).size == max_file_size
+}

@@ -19,3 +19,37 @@ pub data Route { name: Text, stops: List<Size> }
 
 pub data Chart { marks: List<Mark>, routes: List<Route> }
   where routes.all(route => route.stops.all(stop => stop < marks.size))
+
+// The stops in the same order, with each run of one stop cut to a single visit.
+pub spec fn without_repeats(stops: [Size]) -> [Size] {
+  last = stops.last() else return []
+  before = without_repeats(stops[..stops.size - 1])
+  if before.last() == last { before } else { before + [last] }
+}
+
+// Returns the route over the places that its marks were merged into. Stops in a row that have
+// become one place are visited once, but a later return to a place stays.
+pub fn Route.relinked(self, place_of: [Size]) -> Route {
+  require @stops.all(stop => stop < place_of.size)
+  claim result.name == @name
+  claim result.stops == without_repeats(@stops.map(stop => place_of[stop]))
+
+  // No stop is skipped, and none is added.
+  claim every stop in @stops { result.stops.has(place_of[stop]) }
+  claim every place in result.stops {
+    any stop in @stops { place_of[stop] == place }
+  }
+
+  var stops = List<Size>()
+  for stop in @stops {
+    if stops.last() != place_of[stop] { stops.push(place_of[stop]) }
+  }
+
+  Route { name: @name, stops }
+}
+
+test "a relinked route loses its legs of no length, and keeps its way back" {
+  route = Route { name: "round trip", stops: [0, 1, 2, 3, 0] }
+  expect route.relinked([7, 7, 5, 6]).stops == [7, 5, 6, 7]
+  expect route.relinked([4, 4, 4, 4]).stops == [4]
+}

@@ -1,0 +1,124 @@
+// Spells a name in a plotter's letters, and shortens it the way a skipper might.
+import unicode
+import ./plotter { Plotter, old_byte }
+
+// Returns the name's words, in characters that the plotter can show.
+pub fn words_of(name: Str, plotter: Plotter) -> List<Text> {
+  var spelled = ""
+  for letter in unicode.nfc(name).chars {
+    if letter.is_unsafe_to_print() {
+      spelled.add(" ")
+    } else if not unicode.is_default_ignorable(letter) {
+      spelled.add(if plotter is :old { old_spelling(letter) } else { "{letter}" })
+    }
+  }
+
+  unicode.words(spelled).map(word => copy word)
+}
+
+fn old_spelling(letter: Char) -> Text {
+  var spelled = ""
+  for capital in unicode.upper("{letter}").chars {
+    if old_byte(capital) is not none {
+      spelled.push_char(capital)
+    } else if stand_in(capital) is some(other) {
+      spelled.add(other)
+    } else {
+      unaccented = unicode.nfd("{capital}").char_list()[0]
+      spelled.push_char(if old_byte(unaccented) is none { ' ' } else { unaccented })
+    }
+  }
+
+  spelled
+}
+
+// Swedish, Sámi and Icelandic letters for which dropping an accent won't do, and punctuation that
+// doesn't end a word.
+table stand_in(capital: Char) -> Str? {
+  'Ä'         => "Æ"
+  'Ö'         => "Ø"
+  'Đ' or 'Ð'  => "D"
+  'Ŋ'         => "N"
+  'Ŧ' or 'Þ'  => "T"
+  ','         => "."
+  '\'' or '’' => ""
+  else        => none
+}
+
+pub fn fits(name: Str, plotter: Plotter, room: Int) -> Bool {
+  match plotter {
+    :old => name.char_count() <= room
+    :new => name.size <= room
+  }
+}
+
+table compass_point(word: Str) -> Str? {
+  "nord" or "nordre"           => "N"
+  "sør" or "søre" or "søndre"  => "S"
+  "øst" or "østre" or "austre" => "Ø"
+  "vest" or "vestre"           => "V"
+  "nordøst"                    => "NØ"
+  "nordvest"                   => "NV"
+  "sørøst"                     => "SØ"
+  "sørvest"                    => "SV"
+  else                         => none
+}
+
+const small_words: List<Text> = ["av", "for", "i", "og", "på", "ved"]
+
+// A word isn't trimmed to fewer letters than this.
+const shortest_word = 3
+
+// Applies each way of shortening in turn, and stops as soon as the name fits. `generic` is the word
+// for this kind of mark, which the plotter's symbol already shows.
+pub fn shorten(words: [Text], generic: Str, plotter: Plotter, room: Size) -> Text {
+  claim fits(result, plotter, room)
+
+  var short = copy words
+  if not fits(short.join(" "), plotter, room) {
+    short = without(short, word => small_words.has(unicode.lower(word)))
+      .map(word => copy compass_point(unicode.lower(word)) else word)
+  }
+
+  if not fits(short.join(" "), plotter, room) {
+    short = without(short, word => unicode.equals_no_case(word, generic))
+  }
+
+  while not fits(short.join(" "), plotter, room) and give_way(edit short) {}
+
+  var name = short.join(" ")
+  while not fits(name, plotter, room) or name.ends_with(" ") { name = without_last_letter(name) }
+  name
+}
+
+// Leaves out the words that match, unless that's all of them.
+fn without(words: [Text], matches: fn(Str) -> Bool) -> List<Text> {
+  if words.all(word => matches(word)) {
+    copy words
+  } else {
+    words.filter(word => not matches(word))
+  }
+}
+
+// Trims the longest word, or else drops the last one. Numbers and compass points are spared, since
+// they're what tells one mark from its neighbor. Returns false if no more can go.
+fn give_way(edit words: List<Text>) -> Bool {
+  longest = words.find_max_by(word => trimmable_size(word)) else return false
+  if trimmable_size(words[longest]) > shortest_word {
+    words[longest] = without_last_letter(words[longest])
+    return true
+  }
+
+  last = words.find_last_where(word => trimmable_size(word) == shortest_word) else return false
+  if words.size == 1 { return false }
+  words.remove(last)
+  true
+}
+
+fn trimmable_size(word: Str) -> Int {
+  if word.bytes.any(byte => byte.is_digit()) { 0 } else { unicode.grapheme_count(word) }
+}
+
+fn without_last_letter(text: Str) -> Text {
+  copy unicode.first_graphemes(text, unicode.grapheme_count(text) - 1)
+}

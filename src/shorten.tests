@@ -1,0 +1,39 @@
+fn wreck_name(name: Str, plotter: Plotter) -> Text {
+  shorten(words_of(name, plotter), "Vrak", plotter, plotter.name_size)
+}
+
+test "the old plotter gets capitals that it has" {
+  expect wreck_name("Blåbær ø", :old) == "BLÅBÆR Ø"
+  expect wreck_name("Bla\u{30a} Café", :old) == "BLÅ CAFE"
+  expect wreck_name("Čáđŋŧöäß", :old) == "CADNTØÆS"
+  expect wreck_name("Per's[2,5]", :old) == "PERS 2.5"
+  expect wreck_name("Вардё ⚓", :old) == ""
+}
+
+test "the new plotter keeps a name, apart from what can't be seen" {
+  expect wreck_name("Vrak ved Čáhcesuolu", :new) == "Vrak ved Čáhcesuolu"
+  expect wreck_name(" a\u{200b}b\n\u{1b} c ", :new) == "ab c"
+}
+
+test "a name is shortened only as far as it has to be" {
+  expect wreck_name("Vrak i V", :old) == "VRAK I V"
+  expect wreck_name("Vrak i nord", :old) == "VRAK N"
+  expect wreck_name("Vrak ved Storholmen", :old) == "STORHOLM"
+  expect wreck_name("Søndre Storholmen", :old) == "S STORHO"
+  expect wreck_name("Storholmen lykt", :old) == "STO LYKT"
+  expect wreck_name("Gamle store tråleren", :old) == "GAM STO"
+}
+
+test "numbers and compass points outlast words" {
+  expect wreck_name("Storholmen 12", :old) == "STORH 12"
+  expect wreck_name("Gamle tråleren nordøst 2", :old) == "GAM NØ 2"
+  expect wreck_name("1234567 89", :old) == "1234567"
+}
+
+test "the new plotter's limit is in bytes" {
+  expect wreck_name("å".repeat(17), :new) == "å".repeat(16)
+}
+
+test "any name ends up in the old plotter's letters" (name: Text) {
+  expect wreck_name(name, :old).char_list().all(letter => old_byte(letter) is not none)
+}

@@ -1,0 +1,29 @@
+fn named(names: [Text], plotter: Plotter) -> List<Text> {
+  distinct_names(names.map(name => Wish { name, generic: "Vrak" }), plotter)
+}
+
+test "repeated names are numbered" {
+  expect named(["Flu", "FLU", "flu"], :old) == ["FLU", "FLU#2", "FLU#3"]
+  expect named(["Flu", "FLU", "flu"], :new) == ["Flu", "FLU#2", "flu#3"]
+  expect named(["Storholmen", "Storholmsund"], :old) == ["STORHOLM", "STORHO#2"]
+  expect named(["Bøyen 12", "Bøyen 12"], :old) == ["BØYEN 12", "BØY 12#2"]
+}
+
+test "a name that already fits stays with its owner" {
+  expect named(["Storholmen", "STORHOLM"], :old) == ["STORHO#2", "STORHOLM"]
+  expect named(["FLU", "FLU", "FLU#2"], :old) == ["FLU", "FLU#3", "FLU#2"]
+}
+
+expect named(["", " ", "⚓"], :old) == ["VRAK", "VRAK#2", "VRAK#3"]
+
+test "a full plotter of one name" {
+  names = named(List.filled(500, "Storholmen"), :old)
+  expect [names[8], names[9], names[98], names[99], names[499]]
+    == ["STORHO#9", "STORH#10", "STORH#99", "STOR#100", "STOR#500"]
+}
+
+test "every name fits, and isn't blank" (plotter: Plotter, wanted: List<Text>) {
+  for name in named(wanted + wanted, plotter) {
+    expect fits(name, plotter, plotter.name_size) and name == name.trim() and not name.is_empty()
+  }
+}

@@ -1,15 +1,16 @@
 // The marks and routes that a plotter holds, whichever revision they came from.
 import ./position { Position }
 
-// When room is short, a kind that's higher in this table is kept before one that's lower.
-pub table Kind | code: u8 | is_hazard: Bool | label: Str {
-  wreck        | 1        | true            | "wreck"
-  snag         | 2        | true            | "snagged gear"
-  rock         | 3        | true            | "rock"
-  approach     | 4        | false           | "harbor approach"
-  anchorage    | 5        | false           | "anchorage"
-  ground       | 6        | false           | "fishing ground"
-  turn         | 7        | false           | "turning point"
+// When room is short, a kind that's higher in this table is kept before one that's lower. `word` is
+// what a skipper calls it in a name.
+pub table Kind | code: u8 | is_hazard: Bool | label: Str        | word: Str {
+  wreck        | 1        | true            | "wreck"           | "Vrak"
+  snag         | 2        | true            | "snagged gear"    | "Heft"
+  rock         | 3        | true            | "rock"            | "Skjær"
+  approach     | 4        | false           | "harbor approach" | "Innseiling"
+  anchorage    | 5        | false           | "anchorage"       | "Ankring"
+  ground       | 6        | false           | "fishing ground"  | "Felt"
+  turn         | 7        | false           | "turning point"   | "Punkt"
 }
 
 pub data Mark { name: Text, kind: Kind, position: Position, is_private: Bool = false }

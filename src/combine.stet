@@ -1,0 +1,152 @@
+// Turns a pool into the chart for one plotter: merge, relink, fit, and then name what's kept.
+import ./chart { Chart, Mark, Route, without_repeats }
+import ./fit { Candidate, Fitted, RouteFate, Selection, TooManyHazards, fit }
+import ./merge { Merged, TooCoarse, merge }
+import ./names { Wish, are_distinct, distinct_names }
+import ./plotter { Limits, Plotter }
+import ./pool { Pool, PooledMark }
+import ./position { Millimeters, distance }
+
+pub data Combined {
+  chart: Chart,
+  merged: Merged,
+  selection: Selection,          // A place's slot is its index in the chart.
+  route_fates: List<RouteFate>,  // There's one for each of the pool's routes.
+  kept_routes: List<Size>,       // The pool's route that each of the chart's routes came from.
+}
+
+// Returns the index in the chart of what one of the pool's marks became, unless it was left out.
+pub fn Combined.slot_of(self, mark: Size) -> Size? { @selection.slot_of[@merged.place_of[mark]] }
+
+pub fn combine(pool: Pool, plotter: Plotter, limits: Limits, tolerance: Millimeters) -> Combined
+    fails TooCoarse | TooManyHazards {
+  // A mark is in the chart, as its own kind and within the tolerance, or else it's no hazard and
+  // the plotter is full.
+  claim if succeeds {
+    every index, pooled in pool.marks {
+      if result.slot_of(index) is some(slot) {
+        slot < result.chart.marks.size and is_near(result.chart.marks[slot], pooled.mark, tolerance)
+      } else {
+        not pooled.mark.kind.is_hazard and result.chart.marks.size == limits.marks
+      }
+    }
+  }
+
+  // Every mark in the chart is where a boat put one that isn't private.
+  claim if succeeds {
+    every written in result.chart.marks {
+      any pooled in pool.marks {
+        not pooled.mark.is_private
+          and written.kind == pooled.mark.kind
+          and written.position == pooled.mark.position.rounded(plotter.unit)
+      }
+    }
+  }
+
+  // Every route in the chart visits all the places of one of the pool's routes, in order.
+  claim if succeeds {
+    result.kept_routes.size == result.chart.routes.size
+      and every index, source in result.kept_routes {
+        source < pool.routes.size
+          and follows(result.chart.routes[index], pool.routes[source].route, result)
+      }
+  }
+
+  // The plotter can hold it.
+  claim if succeeds {
+    result.chart.marks.size <= limits.marks
+      and result.chart.routes.size <= limits.routes
+      and every route in result.chart.routes { 2 <= route.stops.size <= limits.stops }
+  }
+
+  claim if succeeds {
+    are_distinct(result.chart.marks.map(mark => mark.name))
+      and are_distinct(result.chart.routes.map(route => route.name))
+  }
+
+  merged = merge(pool.marks.map(pooled => pooled.mark), plotter.unit, tolerance)
+  routes = pool.routes.map(pooled => pooled.route.relinked(merged.place_of))
+  Fitted { selection, route_fates } = fit(candidates(pool.marks, merged), routes, limits)
+  kept_routes = kept_indexes(route_fates)
+  chart = Chart {
+    marks: written_marks(pool.marks, merged, selection, plotter),
+    routes: written_routes(kept_routes.map(index => routes[index]), selection, plotter),
+  }
+
+  Combined { chart, merged, selection, route_fates, kept_routes }
+}
+
+spec fn is_near(written: Mark, original: Mark, tolerance: Millimeters) -> Bool {
+  written.kind == original.kind and distance(original.position, written.position) <= tolerance
+}
+
+spec fn follows(written: Route, original: Route, combined: Combined) -> Bool {
+  written.stops.map(slot => combined.selection.places[slot])
+    == without_repeats(original.stops.map(mark => combined.merged.place_of[mark]))
+}
+
+fn candidates(marks: [PooledMark], merged: Merged) -> List<Candidate> {
+  claim result.size == merged.places.size
+  claim every index, place in merged.places { result[index].kind == place.kind }
+
+  var files = List.filled(merged.places.size, Set<Size>())
+  for index, pooled in marks { files[merged.place_of[index]].add(pooled.file) }
+  List.filled_by(files.size, at => Candidate {
+    kind: merged.places[at].kind,
+    boats: files[at].size,
+  })
+}
+
+fn kept_indexes(fates: [RouteFate]) -> List<Size> {
+  claim result.size == fates.count(fate => fate is :kept)
+  claim every index in result { index < fates.size and fates[index] is :kept }
+
+  var kept = List<Size>()
+  for index, fate in fates {
+    if fate is :kept { kept.push(index) }
+  }
+
+  kept
+}
+
+fn written_marks(
+  marks: [PooledMark],
+  merged: Merged,
+  selection: Selection,
+  plotter: Plotter,
+) -> List<Mark> {
+  claim result.size == selection.places.size
+  claim every slot, place in selection.places {
+    result[slot].kind == merged.places[place].kind
+      and result[slot].position == merged.places[place].position
+  }
+
+  claim are_distinct(result.map(mark => mark.name))
+
+  places = selection.places.map(place => merged.places[place])
+  wishes =
+    places.map(place => Wish { name: marks[place.first].mark.name, generic: place.kind.word })
+  names = distinct_names(wishes, plotter)
+  List.filled_by(places.size, slot => Mark {
+    name: names[slot],
+    kind: places[slot].kind,
+    position: places[slot].position,
+  })
+}
+
+fn written_routes(routes: [Route], selection: Selection, plotter: Plotter) -> List<Route> {
+  claim result.size == routes.size
+  claim every index, route in routes {
+    result[index].stops.map(slot => selection.places[slot]) == route.stops
+  }
+
+  claim are_distinct(result.map(route => route.name))
+
+  names = distinct_names(routes.map(route => Wish { name: route.name, generic: "Rute" }), plotter)
+  List.filled_by(routes.size, index => {
+    stops = routes[index].stops.map(
+      place => selection.slot_of[place] else panic("a kept route's places are kept")
+    )
+    Route { name: names[index], stops }
+  })
+}

@@ -64,7 +64,7 @@ table compass_point(word: Str) -> Str? {
   else                         => none
 }
 
-const small_words: List<Text> = ["av", "for", "i", "og", "på", "ved"]
+const small_words: List<Text> = ["av", "for", "fra", "i", "og", "på", "til", "ved"]
 
 // A word isn't trimmed to fewer letters than this.
 const shortest_word = 3
@@ -84,7 +84,9 @@ pub fn shorten(words: [Text], generic: Str, plotter: Plotter, room: Size) -> Tex
     short = without(short, word => unicode.equals_no_case(word, generic))
   }
 
-  while not fits(short.join(" "), plotter, room) and give_way(edit short) {}
+  while not fits(short.map(word => shortest(word)).join(" "), plotter, room)
+    and drop_word(edit short) {}
+  while not fits(short.join(" "), plotter, room) and trim_longest(edit short) {}
 
   var name = short.join(" ")
   while not fits(name, plotter, room) or name.ends_with(" ") { name = without_last_letter(name) }
@@ -100,21 +102,33 @@ fn without(words: [Text], matches: fn(Str) -> Bool) -> List<Text> {
   }
 }
 
-// Trims the longest word, or else drops the last one. Numbers and compass points are spared, since
-// they're what tells one mark from its neighbor. Returns false if no more can go.
-fn give_way(edit words: List<Text>) -> Bool {
-  longest = words.find_max_by(word => trimmable_size(word)) else return false
-  if trimmable_size(words[longest]) > shortest_word {
-    words[longest] = without_last_letter(words[longest])
-    return true
-  }
-
-  last = words.find_last_where(word => trimmable_size(word) == shortest_word) else return false
+// The last word goes last, since it tends to name the place. Returns false if none can go.
+fn drop_word(edit words: List<Text>) -> Bool {
+  last = words.find_last_where(word => trimmable_size(word) >= shortest_word) else return false
   if words.size == 1 { return false }
-  words.remove(last)
+  words.remove(
+    words[..last].find_last_where(word => trimmable_size(word) >= shortest_word) else last
+  )
   true
 }
 
+// Returns false if every word is as short as it may get.
+fn trim_longest(edit words: List<Text>) -> Bool {
+  longest = words.find_max_by(word => trimmable_size(word)) else return false
+  if trimmable_size(words[longest]) <= shortest_word { return false }
+  words[longest] = without_last_letter(words[longest])
+  true
+}
+
+fn shortest(word: Str) -> Text {
+  if trimmable_size(word) == 0 {
+    copy word
+  } else {
+    copy unicode.first_graphemes(word, shortest_word)
+  }
+}
+
+// Numbers are spared, like compass points, since they tell one mark from its neighbor.
 fn trimmable_size(word: Str) -> Int {
   if word.bytes.any(byte => byte.is_digit()) { 0 } else { unicode.grapheme_count(word) }
 }

@@ -21,12 +21,14 @@ test "a name is shortened only as far as it has to be" {
   expect wreck_name("Vrak ved Storholmen", :old) == "STORHOLM"
   expect wreck_name("Søndre Storholmen", :old) == "S STORHO"
   expect wreck_name("Storholmen lykt", :old) == "STO LYKT"
-  expect wreck_name("Gamle store tråleren", :old) == "GAM STO"
+  expect wreck_name("Gamle store tråleren", :old) == "GAM TRÅL"
+  expect wreck_name("Hjem til Røst", :old) == "HJE RØST"
+  expect wreck_name("Fra Røst til Værøy", :old) == "RØS VÆRØ"
 }
 
 test "numbers and compass points outlast words" {
   expect wreck_name("Storholmen 12", :old) == "STORH 12"
-  expect wreck_name("Gamle tråleren nordøst 2", :old) == "GAM NØ 2"
+  expect wreck_name("Gamle tråleren nordøst 2", :old) == "TRÅ NØ 2"
   expect wreck_name("1234567 89", :old) == "1234567"
 }
 

@@ -1,5 +1,4 @@
 import ./chart { Kind }
-import ./chart_file
 import ./samples { mark, private_mark, route }
 
 fn pool_of(charts: [Chart]) -> Pool {

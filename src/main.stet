@@ -3,16 +3,45 @@ import cli
 import io
 import system
 import ./chart_file { ChartFile }
+import ./combine { combine }
+import ./fit { TooManyHazards }
 import ./listing
+import ./merge { TooCoarse }
+import ./plotter { Plotter, limits_of }
+import ./pool { Pool }
+import ./report
+
+// The only thing that's ever written is a chart that `combine` made, exactly as it made it.
+claim before io.save(_, bytes, _) {
+  any combine(_, plotter, limits, _) returned combined {
+    limits == limits_of(plotter)
+      and chart_file.decode(bytes) == ChartFile { plotter, chart: combined.chart }
+  }
+}
+
+claim never uses files except [files.read, io.save]
 
 // Combines boats' waypoint and route files into one that fits a chosen plotter.
 type Command =
-  | show(file: cli.File)  // list a file's marks and routes, including private marks
+  | combine(files: Files, Options)  // merge files into one to share. Earlier files come first
+  | show(file: cli.File)            // list a file's marks and routes, including private marks
+
+type Files = List<cli.File> where it.size > 0
+
+data Options {
+  plotter: Plotter,  // the plotter that will load the file
+  tolerance: u32,    // the farthest that a mark may move, in whole meters
+  out: cli.File,     // the file to write
+}
 
 Command is cli.Cli
 
+Options is cli.Cli {
+  plotter as "-p --plotter", tolerance as "-t --tolerance METERS", out as "-o --out"
+}
+
 // The ways that a run can fail. Each one holds the message for the user.
-type Failure = bad_input(Text) | write_failed(Text)
+type Failure = cannot_fit(Text) | bad_input(Text) | write_failed(Text)
 
 fn read_chart_file(file: cli.File) -> ChartFile fails Failure {
   bytes = io.read(file.path(), chart_file.max_file_size) catch e { fail Failure.bad_input("{e}") }
@@ -27,8 +56,40 @@ fn print(text: Str) fails Failure {
   }
 }
 
+// Replacing a boat's file with a shared one would destroy its private marks.
+fn refuse_to_overwrite(file: cli.File, out: cli.File) fails Failure {
+  is_same = io.is_same_file(file.path(), out.path()) catch e { fail Failure.bad_input("{e}") }
+  if is_same {
+    fail Failure.bad_input("--out would replace the input \"{file.text()}\"")
+  }
+}
+
+fn combine_files(files: [cli.File], options: Options) fails Failure {
+  var pool = Pool.new()
+  for file in files {
+    refuse_to_overwrite(file, options.out)
+    pool.add(read_chart_file(file).chart)
+  }
+
+  plotter = options.plotter
+  file_names = files.map(file => copy file.text())
+  combined = combine(pool, plotter, limits_of(plotter), Int(options.tolerance) * 1000) catch e {
+    fail Failure.cannot_fit(match e {
+      TooCoarse(problem) => report.too_coarse(problem, pool, file_names, plotter)
+      TooManyHazards(problem) => report.too_many_hazards(problem, plotter)
+    })
+  }
+
+  io.save(options.out.path(), chart_file.encode(combined.chart, plotter)) catch e {
+    fail Failure.write_failed("{e}")
+  }
+
+  print(report.summary(pool, combined, plotter))
+}
+
 fn run(command: Command) fails Failure {
   match command {
+    :combine(files, options) => combine_files(files, options)
     :show(file) => print(listing.contents(read_chart_file(file)))
   }
 }
@@ -41,6 +102,7 @@ fn main() -> u8 {
   command = cli.read<Command>("plotmerge") catch e { return cli.report(e) }
   run(command) catch failure {
     return match failure {
+      :cannot_fit(message) => report_error(1, message)
       :bad_input(message) => report_error(2, message)
       :write_failed(message) => report_error(3, message)
     }

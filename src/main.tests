@@ -1,7 +1,9 @@
 // These tests run the real main on a simulated machine.
-import server/scenarios { CommandResult, run_command, start_command, write_file }
+import server/scenarios {
+  CommandResult, check_all_or_nothing, check_concurrent, read_file_bytes, run_command,
+  start_command, write_file,
+}
 import ./chart { Chart, Mark }
-import ./plotter { Plotter }
 import ./samples { mark, private_mark, route }
 
 fn havbris() -> Chart {
@@ -84,4 +86,92 @@ test "a reader that goes away ends the tool with 141" with scenarios {
     process.close_output()
     expect process.wait_for_exit(1m) == 141
   })
+}
+
+test "combine writes a file that the old plotter can read" with scenarios {
+  expected = """
+    A file for the old plotter, with 4 marks and 2 routes.
+
+    Marks:
+      STORHOLM  wreck            68°00.000'N 014°00.000'E
+      HEFT      snagged gear     68°04.000'N 014°00.000'E
+      N BØYE    turning point    68°03.000'N 014°00.000'E
+      RØST      harbor approach  68°01.000'N 014°00.000'E
+
+    Routes:
+      HJE RØST  N BØYE > RØST
+      RUNDE     RØST > HEFT > RØST
+
+    """
+  with_tool(() => {
+    expect run_command("combine havbris terna -p old -t 25 -o out").exit_code == 0
+    expect run_command("show out") == CommandResult { stdout: expected }
+  })
+}
+
+test "an input is never replaced" with scenarios {
+  with_tool(() => {
+    before = read_file_bytes("havbris")
+    expect run_command("combine terna havbris -p old -t 25 -o ./havbris")
+      == failure(2, `--out would replace the input "havbris"`)
+    expect read_file_bytes("havbris") == before
+  })
+}
+
+test "a run that can't keep the rules leaves the output alone" with scenarios {
+  with_tool(() => {
+    write_file("out", "as it was")
+    write_chart(
+      "wrecks",
+      Chart { marks: List.filled_by(501, n => mark("V", :wreck, n * 10)), routes: [] },
+      :new,
+    )
+    expect run_command("combine wrecks -p old -t 10 -o out") == failure(
+      1,
+      "there are 501 hazards after merging, and the old plotter holds 500 marks. Combine fewer files, or raise the tolerance",
+    )
+    expect run_command("combine terna havbris -p old -t 0 -o out") == failure(
+      1,
+      `the old plotter can't store "Innseiling Røst" from "havbris" without moving it 0.1 m. A tolerance of 2 m is always enough`,
+    )
+    expect run_command("combine terna x -p old -t 9 -o out")
+      == failure(2, `"x": no such file or folder`)
+    expect read_file_bytes("out") == copy "as it was".bytes
+  })
+}
+
+test "the plotter and the tolerance have to be chosen" with scenarios {
+  with_tool(() => {
+    options =
+      each("terna -t 5", "terna -p old", "terna -p old -t -1", "terna -p x -t 5", "-p old -t 5")
+    expect run_command("combine {options} -o out").exit_code == 2
+    expect read_file_bytes("out") is none
+  })
+}
+
+test "an output that can't be written has its own exit code" with scenarios {
+  with_tool(() => {
+    expect run_command("combine terna -p old -t 5 -o nowhere/out")
+      == failure(3, `"nowhere/out": no such file or folder`)
+  })
+}
+
+test "whatever fails, the output is the old file or the new one" with scenarios {
+  with_tool(() => {
+    write_chart("out", terna(), :old)
+    check_all_or_nothing("combine havbris terna -p old -t 25 -o out", reads: ["show out"])
+  })
+}
+
+table Concurrent | arguments: Str {
+  for_old        | "combine havbris terna -p old -t 25 -o out"
+  for_new        | "combine terna -p new -t 25 -o out"
+  show           | "show out"
+}
+
+test "two commands at once act as if one ran after the other" (
+  first: Concurrent,
+  second: Concurrent,
+) with scenarios {
+  with_tool(() => check_concurrent(first.arguments, second.arguments))
 }

@@ -32,6 +32,7 @@ data Options {
   plotter: Plotter,  // the plotter that will load the file
   tolerance: u32,    // the farthest that a mark may move, in whole meters
   out: cli.File,     // the file to write
+  details: Bool,     // also list each kept mark's new name, and how far it moved
 }
 
 Command is cli.Cli
@@ -85,6 +86,8 @@ fn combine_files(files: [cli.File], options: Options) fails Failure {
   }
 
   print(report.summary(pool, combined, plotter))
+  print(report.left_out(pool, combined, file_names, limits_of(plotter)))
+  if options.details { print(report.details(pool, combined, file_names)) }
 }
 
 fn run(command: Command) fails Failure {

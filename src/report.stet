@@ -1,8 +1,9 @@
 // Tells the user what a combine did, or why it couldn't.
 import ./combine { Combined }
-import ./fit { TooManyHazards }
+import ./fit { RouteFate, TooManyHazards }
+import ./listing { mark_cells, section }
 import ./merge { TooCoarse }
-import ./plotter { Plotter, limits_of }
+import ./plotter { Limits, Plotter, limits_of }
 import ./pool { Pool }
 import ./position { Millimeters, distance }
 
@@ -45,4 +46,72 @@ pub fn summary(pool: Pool, combined: Combined, plotter: Plotter) -> Text {
     + "Wrote {chart.marks.size.with_noun("mark", "marks")} and "
     + "{chart.routes.size.with_noun("route", "routes")} for the {plotter.name} plotter, "
     + "which holds {limits.marks} and {limits.routes}.\n"
+}
+
+// Lists everything that the boats' files have and the combined file doesn't. It may be passed round
+// with that file, so private marks are only counted.
+pub fn left_out(pool: Pool, combined: Combined, file_names: [Text], limits: Limits) -> Text {
+  var marks = List<List<Text>>(), routes = List<List<Text>>(), private = List<List<Text>>()
+  for index, pooled in pool.marks {
+    if combined.slot_of(index) is none {
+      marks.push([file_names[pooled.file]] + mark_cells(pooled.mark))
+    }
+  }
+
+  for index, pooled in pool.routes {
+    if reason_left_out(combined.route_fates[index], limits) is some(reason) {
+      routes.push([file_names[pooled.file], pooled.route.name, reason])
+    }
+  }
+
+  for file, withheld in pool.withheld {
+    for name in withheld.route_names {
+      routes.push([file_names[file], name, "it uses a private mark"])
+    }
+
+    if withheld.marks > 0 {
+      hazards = withheld.hazards.with_noun("hazard", "hazards")
+      private.push([
+        file_names[file],
+        "{withheld.marks.with_noun("mark", "marks")}, including {hazards}",
+      ])
+    }
+  }
+
+  section("Marks left out for lack of room", marks)
+    + section("Routes left out", routes)
+    + section("Withheld as private", private)
+}
+
+fn reason_left_out(fate: RouteFate, limits: Limits) -> Text? {
+  match fate {
+    :kept | :same_as(_) => none
+    :goes_nowhere => "it has fewer than two places after merging"
+    :too_long => "no room for more than {limits.stops} stops"
+    :no_room_for_route => "no room for more than {limits.routes} routes"
+    :no_room_for_marks => "no room for its marks"
+  }
+}
+
+// Lists what each mark and route that's in the combined file is called there.
+pub fn details(pool: Pool, combined: Combined, file_names: [Text]) -> Text {
+  var marks = List<List<Text>>(), routes = List<List<Text>>()
+  for index, pooled in pool.marks {
+    slot = combined.slot_of(index) else continue
+    written = combined.chart.marks[slot]
+    shift = meters(distance(pooled.mark.position, written.position))
+    marks.push([file_names[pooled.file], pooled.mark.name, "-> {written.name}", "moved {shift}"])
+  }
+
+  for index, pooled in pool.routes {
+    source = if combined.route_fates[index] is :same_as(earlier) { earlier } else { index }
+    slot = combined.kept_routes.find(source) else continue
+    routes.push([
+      file_names[pooled.file],
+      pooled.route.name,
+      "-> {combined.chart.routes[slot].name}",
+    ])
+  }
+
+  section("Marks kept", marks) + section("Routes kept", routes)
 }

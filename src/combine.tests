@@ -49,3 +49,104 @@ test "a place that two boats have beats one that a single boat marked three time
     combine(pool_of([first, second]), :old, Limits { marks: 1, routes: 0, stops: 0 }, 10_000)
   expect combined.chart.marks == [mark("B", :ground, 50)]
 }
+
+// A small, crowded world, in which marks often merge and the plotter is often full.
+type Spot = Int where 0 <= it <= 40
+type Room = Int where 0 <= it <= 8
+data Sighting { kind: Kind, spot: Spot, is_private: Bool }
+data Boat { sightings: List<Sighting>, trips: List<List<Spot>> }
+
+const tolerance = 10_000
+
+fn Boat.chart(self) -> Chart {
+  marks = @sightings.map(each => Mark {
+    ..mark("Plass", each.kind, each.spot),
+    is_private: each.is_private,
+  })
+
+  if marks.is_empty() { return Chart { marks, routes: [] } }
+  Chart {
+    marks,
+    routes: @trips.map(trip => route("Tur", trip.map(stop => Size(stop % marks.size)))),
+  }
+}
+
+fn combined_chart(charts: [Chart], limits: Limits) -> Chart? {
+  combined = combine(pool_of(charts), :old, limits, tolerance) catch TooManyHazards(_) {
+    return none
+  }
+
+  combined.chart
+}
+
+fn is_close(a: Mark, b: Mark) -> Bool {
+  a.kind == b.kind and distance(a.position, b.position) <= tolerance
+}
+
+// Is there a way to walk both routes from end to end, always at marks that are close?
+fn retraces(written: [Mark], original: [Mark]) -> Bool {
+  var reached = Set.of([-1])
+  for each in original {
+    reached = Set.of(reached.keys()
+      .flat_map(at => [at] + [at + 1])
+      .filter(at => { written.get(at) is some(stop) and is_close(stop, each) }))
+  }
+
+  reached.has(written.size - 1)
+}
+
+fn Chart.trips(self) -> List<List<Mark>> {
+  @routes.map(each => each.stops.map(stop => @marks[stop]))
+}
+
+test "judged from the boats' own charts, no hazard is lost and no route is changed" (
+  boats: List<Boat>,
+  marks: Room,
+  routes: Room,
+  stops: Room,
+) {
+  charts = boats.map(boat => boat.chart())
+  shared = charts.flat_map(chart => chart.marks.filter(each => not each.is_private))
+  hazards = shared.filter(each => each.kind is :wreck | :snag | :rock)
+  written = combined_chart(charts, Limits { marks, routes, stops }) else {
+    expect hazards.size > marks
+    return
+  }
+
+  for each in if written.marks.size < marks { shared } else { hazards } {
+    expect written.marks.any(other => is_close(each, other))
+  }
+
+  trips =
+    charts.flat_map(chart => chart.trips().filter(trip => trip.all(each => not each.is_private)))
+  for trip in written.trips() { expect trips.any(original => retraces(trip, original)) }
+}
+
+test "with room for everything, every shared route that goes somewhere is kept" (
+  boats: List<Boat>,
+) {
+  charts = boats.map(boat => boat.chart())
+  written = combined_chart(charts, Limits { marks: 1 << 20, routes: 1 << 20, stops: 1 << 20 })
+    else panic("there's room")
+  for trip in charts.flat_map(chart => chart.trips()) {
+    if trip.is_empty() or trip.any(each => each.is_private) { continue }
+    expect written.trips().any(kept => retraces(kept, trip))
+      or written.marks.any(place => retraces([place], trip))
+  }
+}
+
+test "the chart is the same whatever the private marks are" (
+  boats: List<Boat>,
+  other: Sighting,
+  marks: Room,
+) {
+  charts = boats.map(boat => boat.chart())
+  secret = private_mark("Hemmelig", other.kind, other.spot)
+  changed = charts.map(chart => Chart {
+    marks: chart.marks.map(each => if each.is_private { secret } else { each }) + [secret],
+    routes: chart.routes,
+  })
+
+  limits = Limits { marks: 3 * marks, routes: 3, stops: 9 }
+  expect combined_chart(changed, limits) == combined_chart(charts, limits)
+}

@@ -20,8 +20,8 @@ pub fn too_coarse(problem: TooCoarse, pool: Pool, file_names: [Text], plotter: P
 }
 
 pub fn too_many_hazards(problem: TooManyHazards, plotter: Plotter) -> Text {
-  "there are {problem.hazards} hazards after merging, and the {plotter.name} plotter holds "
-    + "{limits_of(plotter).marks} marks. Combine fewer files, or raise the tolerance"
+  "there are {problem.hazards.with_commas()} hazards after merging, and the {plotter.name} plotter holds "
+    + "{limits_of(plotter).marks.with_commas()} marks. Combine fewer files, or raise the tolerance"
 }
 
 // Returns how far one of the pool's marks moved, unless it was left out.
@@ -45,7 +45,7 @@ pub fn summary(pool: Pool, combined: Combined, plotter: Plotter) -> Text {
     + "The farthest move is {meters(farthest)}.\n"
     + "Wrote {chart.marks.size.with_noun("mark", "marks")} and "
     + "{chart.routes.size.with_noun("route", "routes")} for the {plotter.name} plotter, "
-    + "which holds {limits.marks} and {limits.routes}.\n"
+    + "which holds {limits.marks.with_commas()} and {limits.routes}.\n"
 }
 
 // Lists everything that the boats' files have and the combined file doesn't. It may be passed round

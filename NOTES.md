@@ -20,3 +20,36 @@
    have the same name.
 6. Nothing is left out for lack of room without my being told, or while there's still room for it.
 7. The boats' own files are never changed, and I never get half a file.
+
+## Other rules
+Merging
+- A mark joins the nearest place of its kind that's within the tolerance, or the earlier one in a
+  tie. If there's none, it starts a place, which never moves. Names play no part.
+- Marks are taken in the order given, and no other grouping is tried, even if it would save room.
+- If a mark starts a place that the plotter's units can't store within the tolerance, the run is
+  refused, even if that place would have been left out. A tolerance of 2 m is always enough.
+
+Routes
+- Stops in a row that became one place are visited once. A route with fewer than two stops after
+  that is left out and listed.
+- Routes with the same places in the same order become one, with the first one's name. A route's
+  reverse is another route.
+- A route that uses a private mark is left out and listed by its name. Its other marks are shared.
+- A route with too many stops for the plotter is left out and listed, and isn't split.
+
+Room
+- Hazards get room first. Then routes do, in the order given, each with all of its marks. One that
+  doesn't fit doesn't stop a later one.
+- The rest goes to harbor approaches, anchorages, fishing grounds and then turning points. Within a
+  kind, a place that more files have comes first, and then the order given.
+- The file has its marks in the order that they got room, with new ids.
+
+Names
+- The old plotter gets capitals, with ÆØÅ. Other letters lose their accents, Ä and Ö become Æ and Ø,
+  and what it can't show becomes a space. Neither plotter gets control or invisible characters.
+- A name that's too long loses small words such as "ved", and has compass points cut to initials.
+  Then it loses the word for its own kind, such as "Vrak", and then words are dropped or trimmed.
+  Numbers go last.
+- A blank name becomes the Norwegian word for its kind, or "Rute".
+- Names that clash, whatever their case, get #2, #3 and so on. A name that fits as it is stays with
+  the first in the file to have it. A route may have the same name as a mark.

@@ -1,0 +1,14 @@
+#!/bin/sh
+# Runs README.md's example through the built program, $PROGRAM. It starts in an empty folder.
+set -eu
+
+project=$(dirname "$0")/..
+mkdir examples
+(cd examples && python3 -B "$project/test/make_examples.py")
+diff -r examples "$project/examples"
+
+"$PROGRAM" combine examples/havbris.wpt examples/terna.wpt -p old -t 25 -o shared.wpt > printed
+"$PROGRAM" show shared.wpt >> printed
+
+# The README's text block, without its commands.
+sed -n '/^```text$/,/^```$/p' "$project/README.md" | grep -v -e '^```' -e '^\$ ' | diff - printed

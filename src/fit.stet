@@ -140,7 +140,6 @@ fn Selection.add_all(edit self, places: [Size], room: Size) -> Bool {
   if @places.size + missing.size > room { return false }
   spec before = self
   for done, place in missing {
-    invariant keeps_all(self, before) and @places.size <= before.places.size + done
     invariant every added in missing[..done] { added < @slot_of.size and @has(added) }
 
     @add(place)

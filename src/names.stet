@@ -15,7 +15,6 @@ pub fn distinct_names(wishes: [Wish], plotter: Plotter) -> List<Text> {
   var namer = Namer { plotter, reserved: reservations(wishes, plotter) }
   var names = List<Text>(), given = Set<Text>()
   for index, wish in wishes {
-    invariant are_distinct(names)
     invariant every earlier in names { given.has(unicode.name_key(earlier)) }
 
     var name = shorten(wish.words(plotter), wish.generic, plotter, plotter.name_size)

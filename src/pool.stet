@@ -9,21 +9,79 @@ pub data PooledRoute { file: Size, route: Route }
 // What a file held back. Of its private marks, only their number is kept.
 pub data Withheld { marks: Size, hazards: Size, route_names: List<Text> }
 
-// The routes' stops are indexes into `marks`.
+// The routes' stops are indexes into `marks`. `charts` has what each file held, private marks and
+// all, so that claims can speak of it. Code can't read it, and it takes no memory.
 pub type Pool {
   pub readonly marks: List<PooledMark> = [],
   pub readonly routes: List<PooledRoute> = [],
   pub readonly withheld: List<Withheld> = [],
+  pub readonly charts: ProofOnly<List<Chart>> = proof_only([]),
 }
   claim every pooled in @marks { not pooled.mark.is_private }
   claim every pooled in @routes {
     every stop in pooled.route.stops { stop < @marks.size }
   }
 
+  // All that's in the pool is from the file that it names.
+  claim every pooled in @marks {
+    pooled.file < @charts.size and @charts[pooled.file].marks.has(pooled.mark)
+  }
+
+  claim every pooled in @routes {
+    pooled.file < @charts.size and any route in @charts[pooled.file].routes {
+      is_copy(pooled.route, @marks, route, @charts[pooled.file].marks)
+    }
+  }
+
+  // All that a file may share is in the pool.
+  claim every file, chart in @charts {
+    every mark in chart.marks {
+      mark.is_private or any pooled in @marks { pooled.file == file and pooled.mark == mark }
+    }
+  }
+
+  claim every file, chart in @charts {
+    every route in chart.routes {
+      uses_private_mark(route, chart.marks) or any pooled in @routes {
+        pooled.file == file and is_copy(pooled.route, @marks, route, chart.marks)
+      }
+    }
+  }
+
+  // The rest is accounted for.
+  claim @withheld.size == @charts.size
+  claim every file, chart in @charts { is_withheld_from(@withheld[file], chart) }
+
+pub spec fn uses_private_mark(route: Route, marks: [Mark]) -> Bool {
+  any stop in route.stops { stop < marks.size and marks[stop].is_private }
+}
+
+// The copy has the original's name, and the same marks in the same order.
+pub spec fn is_copy(copied: Route, pooled: [PooledMark], original: Route, marks: [Mark]) -> Bool {
+  copied.name == original.name
+    and copied.stops.size == original.stops.size
+    and every at, stop in copied.stops {
+      stop < pooled.size
+        and original.stops[at] < marks.size
+        and pooled[stop].mark == marks[original.stops[at]]
+    }
+}
+
+pub spec fn is_withheld_from(withheld: Withheld, chart: Chart) -> Bool {
+  withheld.marks == chart.marks.count(mark => mark.is_private)
+    and withheld.hazards == chart.marks.count(mark => mark.is_private and mark.kind.is_hazard)
+    and withheld.route_names
+      == chart.routes
+        .filter(route => uses_private_mark(route, chart.marks))
+        .map(route => route.name)
+}
+
 pub fn Pool.new() -> Pool { Pool {} }
 
 // A route is withheld whole if it uses a private mark, since skipping a stop could lead over land.
 pub fn Pool.add(edit self, chart: Chart) {
+  claim @charts == old @charts + [chart]
+
   // The pool gains exactly the marks that aren't private, unchanged.
   claim @marks.map(pooled => pooled.mark)
     == (old @marks).map(pooled => pooled.mark) + chart.marks.filter(mark => not mark.is_private)
@@ -31,40 +89,19 @@ pub fn Pool.add(edit self, chart: Chart) {
   // Each route that it gains is one of the chart's, over the same marks.
   claim @routes.starts_with(old @routes)
   claim every pooled in @routes[(old @routes).size..] {
-    any route in chart.routes { has_same_marks(pooled.route, @marks, route, chart.marks) }
+    any route in chart.routes { is_copy(pooled.route, @marks, route, chart.marks) }
   }
 
   file = @withheld.size
   pool_index = add_shared_marks(edit @marks, chart.marks, file)
-  var route_names = List<Text>()
-  for route in chart.routes {
-    if route.stops.any(stop => chart.marks[stop].is_private) {
-      route_names.push(route.name)
-      continue
-    }
-
-    stops = route.stops.map(stop => pool_index[stop] else panic("that mark is shared"))
-    @routes.push(PooledRoute { file, route: Route { name: route.name, stops } })
-  }
-
+  route_names = add_shared_routes(edit @routes, chart, file, pool_index)
   @withheld.push(Withheld {
     marks: chart.marks.count(mark => mark.is_private),
     hazards: chart.marks.count(mark => mark.is_private and mark.kind.is_hazard),
     route_names,
   })
-}
 
-spec fn has_same_marks(
-  copied: Route,
-  pooled: [PooledMark],
-  original: Route,
-  marks: [Mark],
-) -> Bool {
-  copied.stops.size == original.stops.size and every at, stop in copied.stops {
-    stop < pooled.size
-      and original.stops[at] < marks.size
-      and pooled[stop].mark == marks[original.stops[at]]
-  }
+  @charts = proof_only(@charts + [chart])
 }
 
 // Returns each mark's index in `pooled`, or none for a private one.
@@ -87,4 +124,47 @@ fn add_shared_marks(edit pooled: List<PooledMark>, marks: [Mark], file: Size) ->
   }
 
   indexes
+}
+
+// Returns the names of the routes that it withholds.
+fn add_shared_routes(
+  edit pooled: List<PooledRoute>,
+  chart: Chart,
+  file: Size,
+  pool_index: [Size?],
+) -> List<Text> {
+  claim result
+    == chart.routes.filter(route => uses_private_mark(route, chart.marks)).map(route => route.name)
+  claim pooled.starts_with(old pooled)
+  claim every added in pooled[(old pooled).size..] {
+    added.file == file
+      and any route in chart.routes { is_renumbered(added.route, route, pool_index) }
+  }
+
+  claim every route in chart.routes {
+    uses_private_mark(route, chart.marks) or any added in pooled {
+      added.file == file and is_renumbered(added.route, route, pool_index)
+    }
+  }
+
+  var withheld = List<Text>()
+  for route in chart.routes {
+    if route.stops.any(stop => chart.marks[stop].is_private) {
+      withheld.push(route.name)
+      continue
+    }
+
+    stops = route.stops.map(stop => pool_index[stop] else panic("that mark is shared"))
+    pooled.push(PooledRoute { file, route: Route { name: route.name, stops } })
+  }
+
+  withheld
+}
+
+spec fn is_renumbered(copied: Route, original: Route, pool_index: [Size?]) -> Bool {
+  copied.name == original.name
+    and copied.stops.size == original.stops.size
+    and every at, stop in original.stops {
+      stop < pool_index.size and pool_index[stop] == copied.stops[at]
+    }
 }

@@ -2,6 +2,7 @@
 import cli
 import io
 import system
+import ./chart { Chart }
 import ./chart_file { ChartFile }
 import ./combine { combine }
 import ./fit { TooManyHazards }
@@ -11,11 +12,17 @@ import ./plotter { Plotter, limits_of }
 import ./pool { Pool }
 import ./report
 
-// The only thing that's ever written is a chart that `combine` made, exactly as it made it.
-claim before io.save(_, bytes, _) {
-  any combine(_, plotter, limits, _) returned combined {
-    limits == limits_of(plotter)
-      and chart_file.decode(bytes) == ChartFile { plotter, chart: combined.chart }
+// The only thing that's ever written is what the command line asked for, where it asked for it.
+claim before io.save(path, bytes, _) {
+  any cli.read<Command>(_, _, _, _, _) returned :combine(files, options) {
+    path == options.out.path() and is_combination(bytes, files, options)
+  }
+}
+
+// An input is never replaced.
+claim before io.save(path, _, _) {
+  any cli.read<Command>(_, _, _, _, _) returned :combine(files, _) {
+    every file in files { io.is_same_file(file.path(), path) returned false }
   }
 }
 
@@ -44,7 +51,31 @@ Options is cli.Cli {
 // The ways that a run can fail. Each one holds the message for the user.
 type Failure = cannot_fit(Text) | bad_input(Text) | write_failed(Text)
 
+// The bytes hold exactly the chart that `combine` made from these files, with these options.
+spec fn is_combination(bytes: [u8], files: [cli.File], options: Options) -> Bool {
+  any combine(pool, plotter, limits, tolerance) returned combined {
+    were_read(pool.charts, files)
+      and plotter == options.plotter
+      and limits == limits_of(plotter)
+      and tolerance == 1000 * options.tolerance
+      and chart_file.decode(bytes) == ChartFile { plotter, chart: combined.chart }
+  }
+}
+
+// There's one chart for each file, in order, and it's what that file held.
+spec fn were_read(charts: [Chart], files: [cli.File]) -> Bool {
+  charts.size == files.size and every index, file in files { was_read(charts[index], file) }
+}
+
+spec fn was_read(chart: Chart, file: cli.File) -> Bool {
+  any io.read(path, _) returned bytes {
+    path == file.path() and chart_file.decode(bytes) returns held and held.chart == chart
+  }
+}
+
 fn read_chart_file(file: cli.File) -> ChartFile fails Failure {
+  claim if succeeds { was_read(result.chart, file) }
+
   bytes = io.read(file.path(), chart_file.max_file_size) catch e { fail Failure.bad_input("{e}") }
   chart_file.decode(bytes) catch damage {
     fail Failure.bad_input("\"{file.text()}\": {damage.message}")
@@ -65,13 +96,23 @@ fn refuse_to_overwrite(file: cli.File, out: cli.File) fails Failure {
   }
 }
 
-fn combine_files(files: [cli.File], options: Options) fails Failure {
+fn read_pool(files: [cli.File], out: cli.File) -> Pool fails Failure {
+  claim if succeeds { were_read(result.charts, files) }
+  claim if succeeds {
+    every file in files { io.is_same_file(file.path(), out.path()) returned false }
+  }
+
   var pool = Pool.new()
   for file in files {
-    refuse_to_overwrite(file, options.out)
+    refuse_to_overwrite(file, out)
     pool.add(read_chart_file(file).chart)
   }
 
+  pool
+}
+
+fn combine_files(files: [cli.File], options: Options) fails Failure {
+  pool = read_pool(files, options.out)
   plotter = options.plotter
   file_names = files.map(file => copy file.text())
   combined = combine(pool, plotter, limits_of(plotter), Int(options.tolerance) * 1000) catch e {

@@ -1,6 +1,6 @@
 // Turns a pool into the chart for one plotter: merge, relink, fit, and then name what's kept.
 import ./chart { Chart, Mark, Route, without_repeats }
-import ./fit { Candidate, Fitted, RouteFate, Selection, TooManyHazards, fit }
+import ./fit { Candidate, Fitted, RouteFate, Selection, TooManyHazards, fit, is_due }
 import ./merge { Merged, TooCoarse, merge }
 import ./names { Wish, are_distinct, distinct_names }
 import ./plotter { Limits, Plotter }
@@ -10,13 +10,19 @@ import ./position { Millimeters, distance }
 pub data Combined {
   chart: Chart,
   merged: Merged,
-  selection: Selection,          // A place's slot is its index in the chart.
-  route_fates: List<RouteFate>,  // There's one for each of the pool's routes.
-  kept_routes: List<Size>,       // The pool's route that each of the chart's routes came from.
+  selection: Selection,              // A place's slot is its index in the chart.
+  route_fates: List<RouteFate>,      // There's one for each of the pool's routes.
+  kept_routes: List<Size>,           // The pool's route that each of the chart's routes came from.
+  relinked: ProofOnly<List<Route>>,  // The pool's routes, over the merged places.
 }
 
 // Returns the index in the chart of what one of the pool's marks became, unless it was left out.
 pub fn Combined.slot_of(self, mark: Size) -> Size? { @selection.slot_of[@merged.place_of[mark]] }
+
+// The same for one of the pool's routes.
+pub fn Combined.route_slot_of(self, route: Size) -> Size? {
+  @kept_routes.find(if @route_fates[route] is :same_as(earlier) { earlier } else { route })
+}
 
 pub fn combine(pool: Pool, plotter: Plotter, limits: Limits, tolerance: Millimeters) -> Combined
     fails TooCoarse | TooManyHazards {
@@ -52,6 +58,53 @@ pub fn combine(pool: Pool, plotter: Plotter, limits: Limits, tolerance: Millimet
       }
   }
 
+  // Each of the pool's routes is in the chart, or else has a true reason to be left out.
+  claim if succeeds {
+    result.route_fates.size == pool.routes.size and result.relinked.size == pool.routes.size
+  }
+
+  claim if succeeds {
+    every index, pooled in pool.routes {
+      if result.route_slot_of(index) is some(slot) {
+        slot < result.chart.routes.size and follows(result.chart.routes[slot], pooled.route, result)
+      } else {
+        result.route_fates[index] is not :kept | :same_as(_)
+      }
+    }
+  }
+
+  claim if succeeds {
+    every index, pooled in pool.routes {
+      result.relinked[index].stops
+        == without_repeats(pooled.route.stops.map(mark => result.merged.place_of[mark]))
+    }
+  }
+
+  claim if succeeds {
+    every index, fate in result.route_fates {
+      is_due(
+        fate,
+        result.route_fates[..index],
+        result.relinked,
+        result.merged.places.map(place => place.kind.is_hazard),
+        limits,
+      )
+    }
+  }
+
+  // It refuses only if a mark can't be stored within the tolerance, or the hazards don't fit.
+  claim if fails TooCoarse(_) {
+    any pooled in pool.marks {
+      distance(pooled.mark.position, pooled.mark.position.rounded(plotter.unit)) > tolerance
+    }
+  }
+
+  claim if fails TooManyHazards(_) {
+    merge(pool.marks.map(pooled => pooled.mark), plotter.unit, tolerance).places
+        .count(place => place.kind.is_hazard)
+      > limits.marks
+  }
+
   // The plotter can hold it.
   claim if succeeds {
     result.chart.marks.size <= limits.marks
@@ -73,7 +126,7 @@ pub fn combine(pool: Pool, plotter: Plotter, limits: Limits, tolerance: Millimet
     routes: written_routes(kept_routes.map(index => routes[index]), selection, plotter),
   }
 
-  Combined { chart, merged, selection, route_fates, kept_routes }
+  Combined { chart, merged, selection, route_fates, kept_routes, relinked: proof_only(routes) }
 }
 
 spec fn is_near(written: Mark, original: Mark, tolerance: Millimeters) -> Bool {
@@ -88,6 +141,7 @@ spec fn follows(written: Route, original: Route, combined: Combined) -> Bool {
 fn candidates(marks: [PooledMark], merged: Merged) -> List<Candidate> {
   claim result.size == merged.places.size
   claim every index, place in merged.places { result[index].kind == place.kind }
+  claim result.map(each => each.kind.is_hazard) == merged.places.map(place => place.kind.is_hazard)
 
   var files = List.filled(merged.places.size, Set<Size>())
   for index, pooled in marks { files[merged.place_of[index]].add(pooled.file) }
@@ -100,6 +154,9 @@ fn candidates(marks: [PooledMark], merged: Merged) -> List<Candidate> {
 fn kept_indexes(fates: [RouteFate]) -> List<Size> {
   claim result.size == fates.count(fate => fate is :kept)
   claim every index in result { index < fates.size and fates[index] is :kept }
+  claim every index, fate in fates {
+    if fate is :kept { result.has(index) }
+  }
 
   var kept = List<Size>()
   for index, fate in fates {

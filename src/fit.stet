@@ -56,6 +56,19 @@ pub fn fit(candidates: [Candidate], routes: [Route], limits: Limits) -> Fitted
     }
   }
 
+  // Any other route is a repeat, or has a true reason to be left out.
+  claim if succeeds {
+    every index, fate in result.route_fates {
+      is_due(
+        fate,
+        result.route_fates[..index],
+        routes,
+        candidates.map(each => each.kind.is_hazard),
+        limits,
+      )
+    }
+  }
+
   // It all fits, and a place is left out only if the plotter is full.
   claim if succeeds { result.selection.places.size <= limits.marks }
   claim if succeeds {
@@ -68,6 +81,8 @@ pub fn fit(candidates: [Candidate], routes: [Route], limits: Limits) -> Fitted
 
   var selection = select_hazards(candidates)
   if selection.places.size > limits.marks { fail TooManyHazards { hazards: selection.places.size } }
+  prove selection.slot_of.map(slot => slot is not none)
+    == candidates.map(each => each.kind.is_hazard)
   route_fates = selection.add_routes(routes, limits)
   selection.fill(by_priority(candidates), limits.marks)
   Fitted { selection, route_fates }
@@ -76,6 +91,41 @@ pub fn fit(candidates: [Candidate], routes: [Route], limits: Limits) -> Fitted
 pub spec fn is_sailable(route: Route, selection: Selection, limits: Limits) -> Bool {
   2 <= route.stops.size <= limits.stops
     and every stop in route.stops { stop < selection.slot_of.size and selection.has(stop) }
+}
+
+// Is this fate true of the route that comes after those with the `earlier` fates? Only hazards and
+// earlier routes can take its room. `is_hazard` has an item for each place.
+pub spec fn is_due(
+  fate: RouteFate,
+  earlier: [RouteFate],
+  routes: [Route],
+  is_hazard: [Bool],
+  limits: Limits,
+) -> Bool {
+  route = routes.get(earlier.size) else return false
+  match fate {
+    :kept => true
+    :same_as(other) =>
+      other < earlier.size and earlier[other] is :kept and routes[other].stops == route.stops
+    :goes_nowhere => route.stops.size < 2
+    :too_long => route.stops.size > limits.stops
+    :no_room_for_route => earlier.count(each => each is :kept) >= limits.routes
+    :no_room_for_marks => range_list(0, is_hazard.size).count(
+      place => is_hazard.get(place) == true
+        or is_on_kept_route(place, earlier, routes)
+        or is_on(place, route.stops)
+    ) > limits.marks
+  }
+}
+
+pub spec fn is_on_kept_route(place: Int, fates: [RouteFate], routes: [Route]) -> Bool {
+  any index, fate in fates {
+    fate is :kept and index < routes.size and is_on(place, routes[index].stops)
+  }
+}
+
+pub spec fn is_on(place: Int, stops: [Size]) -> Bool {
+  any stop in stops { stop == place }
 }
 
 spec fn keeps_all(later: Selection, earlier: Selection) -> Bool {
@@ -106,8 +156,27 @@ fn Selection.add_routes(edit self, routes: [Route], limits: Limits) -> List<Rout
     if result[index] is :kept { is_sailable(route, self, limits) }
   }
 
+  claim every index, fate in result {
+    is_due(fate, result[..index], routes, (old @slot_of).map(slot => slot is not none), limits)
+  }
+
+  spec is_hazard = @slot_of.map(slot => slot is not none)
   var fates = List<RouteFate>(), kept = Map<List<Size>, Size>()
   for index, route in routes {
+    invariant fates.size == index and @slot_of.size == is_hazard.size
+    invariant kept.size == fates.count(fate => fate is :kept)
+    invariant every stops, at in kept {
+      at < index and fates[at] is :kept and routes[at].stops == stops
+    }
+
+    invariant every place in 0..@slot_of.size {
+      if @has(place) {
+        is_hazard.get(place) == true or is_on_kept_route(place, fates, routes)
+      }
+    }
+
+    invariant every at, fate in fates { is_due(fate, fates[..at], routes, is_hazard, limits) }
+
     if route.stops.size < 2 {
       fates.push(:goes_nowhere)
     } else if kept.get(route.stops) is some(earlier) {
@@ -120,6 +189,13 @@ fn Selection.add_routes(edit self, routes: [Route], limits: Limits) -> List<Rout
       kept[route.stops] = index
       fates.push(:kept)
     } else {
+      proof count_at_most(
+        range_list(0, is_hazard.size),
+        place => is_on(place, @places) or is_on(place, route.stops),
+        place => is_hazard.get(place) == true
+          or is_on_kept_route(place, fates, routes)
+          or is_on(place, route.stops),
+      )
       fates.push(:no_room_for_marks)
     }
   }
@@ -134,10 +210,24 @@ fn Selection.add_all(edit self, places: [Size], room: Size) -> Bool {
     @places.size <= room and every place in places { place < @slot_of.size and @has(place) }
   } else {
     self == old self
+      and range_list(0, @slot_of.size).count(place => is_on(place, @places) or is_on(place, places))
+        > room
+  }
+
+  claim every place in 0..@slot_of.size {
+    if @has(place) { (old self).has(place) or is_on(place, places) }
   }
 
   missing = Set.of(places.filter(place => not @has(place))).keys()
-  if @places.size + missing.size > room { return false }
+  if @places.size + missing.size > room {
+    proof distinct_places_are_counted(
+      @places + missing,
+      @slot_of.size,
+      place => is_on(place, @places) or is_on(place, places),
+    )
+    return false
+  }
+
   spec before = self
   for done, place in missing {
     invariant every added in missing[..done] { added < @slot_of.size and @has(added) }
@@ -169,4 +259,22 @@ fn by_priority(candidates: [Candidate]) -> List<Size> {
   List
     .filled_by(candidates.size, place => Size(place))
     .sorted_by(place => (Int(candidates[place].kind), -candidates[place].boats))
+}
+
+proof fn count_at_most(places: [Int], narrow: fn(Int) -> Bool, wide: fn(Int) -> Bool) {
+  require every place in places {
+    if narrow(place) { wide(place) }
+  }
+
+  claim places.count(narrow) <= places.count(wide)
+}
+
+proof fn distinct_places_are_counted(places: [Size], total: Int, is_counted: fn(Int) -> Bool) {
+  require places.all_distinct(place => Int(place))
+  require every place in places { place < total and is_counted(place) }
+  claim places.size <= range_list(0, total).count(is_counted)
+
+  filter_is(range_list(0, total), is_counted)
+  prove every place in places { range_list(0, total)[place] == place }
+  pigeonhole(places, place => Int(place), range_list(0, total).filter(is_counted))
 }

@@ -104,8 +104,7 @@ pub fn details(pool: Pool, combined: Combined, file_names: [Text]) -> Text {
   }
 
   for index, pooled in pool.routes {
-    source = if combined.route_fates[index] is :same_as(earlier) { earlier } else { index }
-    slot = combined.kept_routes.find(source) else continue
+    slot = combined.route_slot_of(index) else continue
     routes.push([
       file_names[pooled.file],
       pooled.route.name,

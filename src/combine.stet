@@ -2,7 +2,7 @@
 import ./chart { Chart, Mark, Route, without_repeats }
 import ./fit { Candidate, Fitted, RouteFate, Selection, TooManyHazards, fit, is_due }
 import ./merge { Merged, TooCoarse, merge }
-import ./names { Wish, are_distinct, distinct_names }
+import ./names { Wish, are_distinct, distinct_names, is_name_for }
 import ./plotter { Limits, Plotter }
 import ./pool { Pool, PooledMark }
 import ./position { Millimeters, distance }
@@ -49,12 +49,32 @@ pub fn combine(pool: Pool, plotter: Plotter, limits: Limits, tolerance: Millimet
     }
   }
 
-  // Every route in the chart visits all the places of one of the pool's routes, in order.
+  // It has the position and the name of the first mark that it stands for.
+  claim if succeeds {
+    every slot, written in result.chart.marks {
+      first = result.merged.places[result.selection.places[slot]].first
+      first < pool.marks.size
+        and result.slot_of(first) == slot
+        and is_made_from(written, pool.marks[first].mark, plotter)
+    }
+  }
+
+  claim if succeeds {
+    every index in 0..pool.marks.size {
+      if result.slot_of(index) is some(slot) {
+        result.merged.places[result.selection.places[slot]].first <= index
+      }
+    }
+  }
+
+  // Every route in the chart visits all the places of one of the pool's routes, in order, and is
+  // named after it.
   claim if succeeds {
     result.kept_routes.size == result.chart.routes.size
       and every index, source in result.kept_routes {
         source < pool.routes.size
           and follows(result.chart.routes[index], pool.routes[source].route, result)
+          and is_named_after(result.chart.routes[index], pool.routes[source].route, plotter)
       }
   }
 
@@ -133,6 +153,21 @@ spec fn is_near(written: Mark, original: Mark, tolerance: Millimeters) -> Bool {
   written.kind == original.kind and distance(original.position, written.position) <= tolerance
 }
 
+spec fn is_made_from(written: Mark, original: Mark, plotter: Plotter) -> Bool {
+  not written.is_private
+    and written.kind == original.kind
+    and written.position == original.position.rounded(plotter.unit)
+    and is_name_for(
+      written.name,
+      Wish { name: original.name, generic: original.kind.word },
+      plotter,
+    )
+}
+
+spec fn is_named_after(written: Route, original: Route, plotter: Plotter) -> Bool {
+  is_name_for(written.name, Wish { name: original.name, generic: "Rute" }, plotter)
+}
+
 spec fn follows(written: Route, original: Route, combined: Combined) -> Bool {
   written.stops.map(slot => combined.selection.places[slot])
     == without_repeats(original.stops.map(mark => combined.merged.place_of[mark]))
@@ -178,6 +213,16 @@ fn written_marks(
       and result[slot].position == merged.places[place].position
   }
 
+  claim every written in result { not written.is_private }
+  claim every slot, at in selection.places {
+    place = merged.places[at]
+    is_name_for(
+      result[slot].name,
+      Wish { name: marks[place.first].mark.name, generic: place.kind.word },
+      plotter,
+    )
+  }
+
   claim are_distinct(result.map(mark => mark.name))
 
   places = selection.places.map(place => merged.places[place])
@@ -195,6 +240,7 @@ fn written_routes(routes: [Route], selection: Selection, plotter: Plotter) -> Li
   claim result.size == routes.size
   claim every index, route in routes {
     result[index].stops.map(slot => selection.places[slot]) == route.stops
+      and is_named_after(result[index], route, plotter)
   }
 
   claim are_distinct(result.map(route => route.name))

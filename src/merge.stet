@@ -37,6 +37,19 @@ pub fn merge(marks: [Mark], unit: Unit, tolerance: Millimeters) -> Merged fails 
     }
   }
 
+  // A place's first mark is one of its own, and no earlier mark is.
+  claim if succeeds {
+    every at, place in result.places {
+      place.first < marks.size and result.place_of[place.first] == at
+    }
+  }
+
+  claim if succeeds {
+    every index, at in result.place_of {
+      at < result.places.size and result.places[at].first <= index
+    }
+  }
+
   claim if fails {
     any mark in marks {
       distance(mark.position, mark.position.rounded(unit)) > tolerance

@@ -11,13 +11,14 @@ pub data Wish { name: Text, generic: Text }
 pub fn distinct_names(wishes: [Wish], plotter: Plotter) -> List<Text> {
   claim result.size == wishes.size
   claim are_distinct(result)
+  claim every index, wish in wishes { is_name_for(result[index], wish, plotter) }
 
   var namer = Namer { plotter, reserved: reservations(wishes, plotter) }
   var names = List<Text>(), given = Set<Text>()
   for index, wish in wishes {
     invariant every earlier in names { given.has(unicode.name_key(earlier)) }
 
-    var name = shorten(wish.words(plotter), wish.generic, plotter, plotter.name_size)
+    var name = wish.shortened(plotter, plotter.name_size)
     while given.has(unicode.name_key(name)) or namer.is_reserved_for_another(name, index) {
       name = namer.numbered(wish)
     }
@@ -34,6 +35,18 @@ pub spec fn are_distinct(names: [Text]) -> Bool {
   every i in 0..names.size {
     every j in 0..i { unicode.name_key(names[i]) != unicode.name_key(names[j]) }
   }
+}
+
+// The name is the wish as the plotter can show it, or a shorter form of that with a number.
+pub spec fn is_name_for(name: Text, wish: Wish, plotter: Plotter) -> Bool {
+  name == wish.shortened(plotter, plotter.name_size) or any digits in 1..plotter.name_size {
+    stem = wish.shortened(plotter, plotter.name_size - 1 - digits)
+    any number: Int { name == "{stem}#{number}" }
+  }
+}
+
+fn Wish.shortened(self, plotter: Plotter, room: Size) -> Text {
+  shorten(@words(plotter), @generic, plotter, room)
 }
 
 fn Wish.words(self, plotter: Plotter) -> List<Text> {
@@ -67,9 +80,10 @@ fn Namer.is_reserved_for_another(self, name: Str, index: Size) -> Bool {
 
 // The name is shortened afresh to make room for the number, so that it keeps any number of its own.
 fn Namer.numbered(edit self, wish: Wish) -> Text {
-  words = wish.words(@plotter)
+  claim @plotter == old @plotter and is_name_for(result, wish, @plotter)
+
   for digits in 1..@plotter.name_size {
-    stem = shorten(words, wish.generic, @plotter, @plotter.name_size - 1 - digits)
+    stem = wish.shortened(@plotter, @plotter.name_size - 1 - digits)
     edit number =
       @next_number.get_or_insert((unicode.name_key(stem), digits), max(2, Int(10).pow(digits - 1)))
     if number < Int(10).pow(digits) {

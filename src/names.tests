@@ -27,3 +27,32 @@ test "every name fits, and isn't blank" (plotter: Plotter, wanted: List<Text>) {
     expect fits(name, plotter, plotter.name_size) and name == name.trim() and not name.is_empty()
   }
 }
+
+// These clash with each other in every way: as they are, once shortened, and once numbered.
+table Clashing | wanted: Str {
+  capitals     | "FLU"
+  small        | "flu"
+  numbered     | "FLU#2"
+  exact        | "STORHOLM"
+  long         | "Storholmen"
+  cut          | "STORHO#2"
+  blank        | ""
+  generic      | "VRAK"
+}
+
+test "a name that fits goes to the first who wants it, and only a clash is numbered" (
+  plotter: Plotter,
+  wishes: List<Clashing>,
+) {
+  wanted = wishes.map(each => copy each.wanted)
+  names = named(wanted, plotter)
+  spelled = wanted.map(name => if name == "" { "VRAK" } else { name.upper_ascii() })
+  for index, name in names {
+    if spelled[index].size <= plotter.name_size and not spelled[..index].has(spelled[index]) {
+      expect name.upper_ascii() == spelled[index]
+    }
+
+    alone = named([wanted[index]], plotter)[0]
+    expect name == alone or names.any(other => other.equals_no_case_ascii(alone))
+  }
+}

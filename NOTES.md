@@ -50,6 +50,7 @@ Names
 - A name that's too long loses small words such as "ved", and has compass points cut to initials.
   Then it loses the word for its own kind, such as "Vrak", and then words are dropped or trimmed.
   Numbers go last.
-- A blank name becomes the Norwegian word for its kind, or "Rute".
+- A blank name becomes the Norwegian word for its kind, or "Rute". So does one that's blank once
+  it's shortened.
 - Names that clash, whatever their case, get #2, #3 and so on. A name that fits as it is stays with
   the first in the file to have it. A route may have the same name as a mark.

@@ -45,8 +45,14 @@ pub spec fn is_name_for(name: Text, wish: Wish, plotter: Plotter) -> Bool {
   }
 }
 
+// Nothing is left of a name whose first letter, with its accents, is larger than the room.
 fn Wish.shortened(self, plotter: Plotter, room: Size) -> Text {
-  shorten(@words(plotter), @generic, plotter, room)
+  name = shorten(@words(plotter), @generic, plotter, room)
+  if name.is_empty() {
+    shorten(words_of(@generic, plotter), @generic, plotter, room)
+  } else {
+    name
+  }
 }
 
 fn Wish.words(self, plotter: Plotter) -> List<Text> {

@@ -16,6 +16,15 @@ test "a name that already fits stays with its owner" {
 
 expect named(["", " ", "⚓"], :old) == ["VRAK", "VRAK#2", "VRAK#3"]
 
+test "a name that's one letter under too many accents counts as blank" {
+  // This takes 31 bytes in a file, and 61 once it's normalized.
+  expect named(["x" + "\u{344}".repeat(15)], :new) == ["Vrak"]
+
+  // This fits, but not beside a number.
+  piled = "x" + "\u{316}".repeat(15)
+  expect named([piled, piled], :new) == [piled, "Vrak#2"]
+}
+
 test "a full plotter of one name" {
   names = named(List.filled(500, "Storholmen"), :old)
   expect [names[8], names[9], names[98], names[99], names[499]]

@@ -17,9 +17,17 @@ pub data Combined {
 }
 
 // Returns the index in the chart of what one of the pool's marks became, unless it was left out.
-pub fn Combined.slot_of(self, mark: Size) -> Size? { @selection.slot_of[@merged.place_of[mark]] }
+pub fn Combined.slot_of(self, mark: Size) -> Size? {
+  claim (result is none) == @leaves_out(mark)
 
-// The same for one of the pool's routes.
+  @selection.slot_of[@merged.place_of[mark]]
+}
+
+pub spec fn Combined.leaves_out(self, mark: Int) -> Bool {
+  @merged.place_of.get(mark) is some(place) and @selection.slot_of.get(place) is some(none)
+}
+
+// Returns the index in the chart of one of the pool's routes, unless it was left out.
 pub fn Combined.route_slot_of(self, route: Size) -> Size? {
   @kept_routes.find(if @route_fates[route] is :same_as(earlier) { earlier } else { route })
 }

@@ -83,6 +83,8 @@ fn read_chart_file(file: cli.File) -> ChartFile fails Failure {
 }
 
 fn print(text: Str) fails Failure {
+  claim if succeeds { io.printed() == text.bytes }
+
   io.with_stdout(add => add(text)) catch e {
     fail Failure.write_failed("the listing is incomplete: {e}")
   }
@@ -111,10 +113,12 @@ fn read_pool(files: [cli.File], out: cli.File) -> Pool fails Failure {
   pool
 }
 
+fn names_of(files: [cli.File]) -> List<Text> { files.map(file => copy file.text()) }
+
 fn combine_files(files: [cli.File], options: Options) fails Failure {
   pool = read_pool(files, options.out)
   plotter = options.plotter
-  file_names = files.map(file => copy file.text())
+  file_names = names_of(files)
   combined = combine(pool, plotter, limits_of(plotter), Int(options.tolerance) * 1000) catch e {
     fail Failure.cannot_fit(match e {
       TooCoarse(problem) => report.too_coarse(problem, pool, file_names, plotter)
@@ -143,6 +147,18 @@ fn report_error(exit_code: u8, message: Str) -> u8 {
 }
 
 fn main() -> u8 {
+  // A combine that exits with 0 has saved its file, and printed what it left out.
+  claim combine.combine.calls.size <= 1
+  claim if result == 0 {
+    after cli.read<Command>(_, _, _, _, _) returned :combine(files, _) {
+      io.save returned _ and any combine(pool, _, limits, _) returned combined {
+        any print(text) returned _ {
+          text == report.left_out(pool, combined, names_of(files), limits)
+        }
+      }
+    }
+  }
+
   command = cli.read<Command>("plotmerge") catch e { return cli.report(e) }
   run(command) catch failure {
     return match failure {

@@ -51,36 +51,107 @@ pub fn summary(pool: Pool, combined: Combined, plotter: Plotter) -> Text {
 // Lists everything that the boats' files have and the combined file doesn't. It may be passed round
 // with that file, so private marks are only counted.
 pub fn left_out(pool: Pool, combined: Combined, file_names: [Text], limits: Limits) -> Text {
-  var marks = List<List<Text>>(), routes = List<List<Text>>(), private = List<List<Text>>()
+  claim result
+    == section("Marks left out for lack of room", mark_rows(pool, combined, file_names))
+      + section(
+        "Routes left out",
+        route_rows(pool, combined, file_names, limits) + private_route_rows(pool, file_names),
+      )
+      + section("Withheld as private", private_mark_rows(pool, file_names))
+
+  routes = route_rows(pool, combined, file_names, limits) + private_route_rows(pool, file_names)
+  section("Marks left out for lack of room", mark_rows(pool, combined, file_names))
+    + section("Routes left out", routes)
+    + section("Withheld as private", private_mark_rows(pool, file_names))
+}
+
+fn mark_rows(pool: Pool, combined: Combined, file_names: [Text]) -> List<List<Text>> {
+  // Each mark that isn't in the chart has a row, and no other does.
+  claim result.size == range_list(0, pool.marks.size).count(index => combined.leaves_out(index))
+  claim every index, pooled in pool.marks {
+    if combined.leaves_out(index) {
+      any row in result {
+        row.size > 0
+          and file_names.get(pooled.file) == row[0]
+          and row[1..] == mark_cells(pooled.mark)
+      }
+    }
+  }
+
+  var rows = List<List<Text>>()
   for index, pooled in pool.marks {
     if combined.slot_of(index) is none {
-      marks.push([file_names[pooled.file]] + mark_cells(pooled.mark))
+      rows.push([file_names[pooled.file]] + mark_cells(pooled.mark))
     }
   }
 
+  rows
+}
+
+fn route_rows(
+  pool: Pool,
+  combined: Combined,
+  file_names: [Text],
+  limits: Limits,
+) -> List<List<Text>> {
+  require combined.route_fates.size == pool.routes.size
+
+  // Each route that isn't in the chart has a row, and no other does.
+  claim result.size == combined.route_fates.count(fate => fate is not :kept | :same_as(_))
+  claim every index, pooled in pool.routes {
+    fate = combined.route_fates[index]
+    fate is :kept | :same_as(_) or any row in result {
+      row.size == 3
+        and file_names.get(pooled.file) == row[0]
+        and row[1] == pooled.route.name
+        and row[2] == reason_left_out(fate, limits)
+    }
+  }
+
+  var rows = List<List<Text>>()
   for index, pooled in pool.routes {
     if reason_left_out(combined.route_fates[index], limits) is some(reason) {
-      routes.push([file_names[pooled.file], pooled.route.name, reason])
+      rows.push([file_names[pooled.file], pooled.route.name, reason])
     }
   }
 
+  rows
+}
+
+fn private_route_rows(pool: Pool, file_names: [Text]) -> List<List<Text>> {
+  // Each route that was withheld has a row, and no other does.
+  claim result.size == pool.withheld.sum(withheld => withheld.route_names.size)
+  claim every file, withheld in pool.withheld {
+    every name in withheld.route_names {
+      any row in result {
+        row.size == 3 and file_names.get(file) == row[0] and row[1] == name
+      }
+    }
+  }
+
+  var rows = List<List<Text>>()
   for file, withheld in pool.withheld {
     for name in withheld.route_names {
-      routes.push([file_names[file], name, "it uses a private mark"])
+      rows.push([file_names[file], name, "it uses a private mark"])
     }
+  }
 
+  rows
+}
+
+fn private_mark_rows(pool: Pool, file_names: [Text]) -> List<List<Text>> {
+  var rows = List<List<Text>>()
+  for file, withheld in pool.withheld {
     if withheld.marks > 0 {
       hazards = withheld.hazards.with_noun("hazard", "hazards")
-      private.push([
+      rows.push([
         file_names[file],
         "{withheld.marks.with_noun("mark", "marks")}, including {hazards}",
       ])
     }
   }
 
-  section("Marks left out for lack of room", marks)
-    + section("Routes left out", routes)
-    + section("Withheld as private", private)
+  rows
 }
 
 fn reason_left_out(fate: RouteFate, limits: Limits) -> Text? {

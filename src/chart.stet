@@ -23,6 +23,9 @@ pub data Chart { marks: List<Mark>, routes: List<Route> }
 
 // The stops in the same order, with each run of one stop cut to a single visit.
 pub spec fn without_repeats(stops: [Size]) -> [Size] {
+  claim result.last() == stops.last()
+  claim every stop in stops { result.has(stop) }
+
   last = stops.last() else return []
   before = without_repeats(stops[..stops.size - 1])
   if before.last() == last { before } else { before + [last] }

@@ -4,8 +4,14 @@ import ./fit { Candidate, Fitted, RouteFate, Selection, TooManyHazards, fit, is_
 import ./merge { Merged, TooCoarse, merge }
 import ./names { Wish, are_distinct, distinct_names, is_name_for }
 import ./plotter { Limits, Plotter }
-import ./pool { Pool, PooledMark }
+import ./pool { Pool, PooledMark, is_copy }
 import ./position { Millimeters, distance }
+import ./promises {
+  has_only_shared_marks, has_only_whole_routes, is_made_from, is_named_after, is_near, keeps_marks,
+  stand_for, visits_every_stop,
+}
+
+part proofs/combine
 
 pub data Combined {
   chart: Chart,
@@ -34,6 +40,12 @@ pub fn Combined.route_slot_of(self, route: Size) -> Size? {
 
 pub fn combine(pool: Pool, plotter: Plotter, limits: Limits, tolerance: Millimeters) -> Combined
     fails TooCoarse | TooManyHazards {
+  claim if succeeds { keeps_marks(result.chart, pool.charts, limits, tolerance) }
+  claim if succeeds { has_only_shared_marks(result.chart, pool.charts, plotter) }
+  claim if succeeds {
+    has_only_whole_routes(result.chart, pool.charts, plotter, tolerance)
+  }
+
   // A mark is in the chart, as its own kind and within the tolerance, or else it's no hazard and
   // the plotter is full.
   claim if succeeds {
@@ -154,26 +166,18 @@ pub fn combine(pool: Pool, plotter: Plotter, limits: Limits, tolerance: Millimet
     routes: written_routes(kept_routes.map(index => routes[index]), selection, plotter),
   }
 
-  Combined { chart, merged, selection, route_fates, kept_routes, relinked: proof_only(routes) }
-}
+  combined = Combined {
+    chart,
+    merged,
+    selection,
+    route_fates,
+    kept_routes,
+    relinked: proof_only(routes),
+  }
 
-spec fn is_near(written: Mark, original: Mark, tolerance: Millimeters) -> Bool {
-  written.kind == original.kind and distance(original.position, written.position) <= tolerance
-}
-
-spec fn is_made_from(written: Mark, original: Mark, plotter: Plotter) -> Bool {
-  not written.is_private
-    and written.kind == original.kind
-    and written.position == original.position.rounded(plotter.unit)
-    and is_name_for(
-      written.name,
-      Wish { name: original.name, generic: original.kind.word },
-      plotter,
-    )
-}
-
-spec fn is_named_after(written: Route, original: Route, plotter: Plotter) -> Bool {
-  is_name_for(written.name, Wish { name: original.name, generic: "Rute" }, plotter)
+  proof marks_are_kept(combined, pool, limits, tolerance)
+  proof routes_are_whole(combined, pool, plotter, tolerance)
+  combined
 }
 
 spec fn follows(written: Route, original: Route, combined: Combined) -> Bool {

@@ -10,6 +10,7 @@ import ./listing
 import ./merge { TooCoarse }
 import ./plotter { Plotter, limits_of }
 import ./pool { Pool }
+import ./promises { has_only_shared_marks, has_only_whole_routes, keeps_marks }
 import ./report
 
 // The only thing that's ever written is what the command line asked for, where it asked for it.
@@ -51,7 +52,8 @@ Options is cli.Cli {
 // The ways that a run can fail. Each one holds the message for the user.
 type Failure = cannot_fit(Text) | bad_input(Text) | write_failed(Text)
 
-// The bytes hold exactly the chart that `combine` made from these files, with these options.
+// The bytes hold exactly the chart that `combine` made from these files, with these options, and
+// that chart keeps the promises.
 spec fn is_combination(bytes: [u8], files: [cli.File], options: Options) -> Bool {
   any combine(pool, plotter, limits, tolerance) returned combined {
     were_read(pool.charts, files)
@@ -59,6 +61,9 @@ spec fn is_combination(bytes: [u8], files: [cli.File], options: Options) -> Bool
       and limits == limits_of(plotter)
       and tolerance == 1000 * options.tolerance
       and chart_file.decode(bytes) == ChartFile { plotter, chart: combined.chart }
+      and keeps_marks(combined.chart, pool.charts, limits, tolerance)
+      and has_only_shared_marks(combined.chart, pool.charts, plotter)
+      and has_only_whole_routes(combined.chart, pool.charts, plotter, tolerance)
   }
 }
 

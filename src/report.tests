@@ -1,0 +1,142 @@
+import ./chart { Chart, Kind, Mark }
+import ./combine { combine }
+import ./samples { mark, route }
+
+// A small, crowded world. Hazards are rare, or most runs would be refused for having too many.
+table Sort     | kind: Kind | is_private: Bool {
+  wreck        | :wreck     | false
+  ground       | :ground    | false
+  turn         | :turn      | false
+  anchorage    | :anchorage | false
+  secret_rock  | :rock      | true
+  secret_place | :ground    | true
+}
+
+type Spot = Int where 0 <= it <= 40
+type Room = Int where 0 <= it <= 8
+type Few = Int where 0 <= it <= 3
+data Boat { sightings: List<(Sort, Spot)>, trips: List<List<Spot>> }
+
+// Every name is different and fits the plotter, so a name tells which mark or route it is.
+fn Boat.chart(self, file: Int) -> Chart {
+  marks = List.filled_by(@sightings.size, at => {
+    (sort, spot) = @sightings[at]
+    Mark { ..mark("M{file}-{at}", sort.kind, spot), is_private: sort.is_private }
+  })
+
+  if marks.is_empty() { return Chart { marks, routes: [] } }
+  routes = List.filled_by(@trips.size, at => {
+    route("R{file}-{at}", @trips[at].map(stop => Size(stop % marks.size)))
+  })
+
+  Chart { marks, routes }
+}
+
+// Reads a report as a person would. Each row becomes its heading, followed by its cells.
+fn rows_of(text: Str) -> List<List<Text>> {
+  var rows = List<List<Text>>(), heading = ""
+  for line in text.lines() {
+    if line.starts_with("  ") {
+      cells =
+        line.split_text("  ").filter(cell => not cell.is_blank()).map(cell => copy cell.trim())
+      rows.push([heading] + cells)
+    } else {
+      heading = line
+    }
+  }
+
+  rows
+}
+
+fn is_close(a: Mark, b: Mark) -> Bool {
+  a.kind == b.kind and distance(a.position, b.position) <= 10_000
+}
+
+fn check_mark(row: [Text], own: Mark, written: Chart, limits: Limits) {
+  if row[0] == "Marks kept:" {
+    expect written.marks.any(kept => row[3] == "-> {kept.name}" and is_close(kept, own))
+  } else {
+    expect row[0] == "Marks left out for lack of room:"
+    expect row[3] == own.kind.label and row[4] == "{own.position}"
+    expect written.marks.size == limits.marks and written.marks.all(kept => kept.name != own.name)
+  }
+}
+
+// `visits` has the new name of each stop, or none for one that was left out.
+fn check_route(row: [Text], visits: [Text?], written: Chart, limits: Limits) {
+  var places = copy visits
+  places.dedup()
+  if row[0] == "Routes kept:" {
+    kept = written.routes.first_where(each => row[3] == "-> {each.name}") else panic("it's listed")
+    expect kept.stops.map(stop => written.marks[stop].name) == places.filter_map(name => name)
+    expect not places.has(none)
+    return
+  }
+
+  expect row[0] == "Routes left out:" and written.routes.all(kept => kept.name != row[2])
+  if row[3] == "it has fewer than two places after merging" {
+    expect places.size < 2
+  } else if row[3] == "no room for more than {limits.stops} stops" {
+    expect visits.size > limits.stops
+  } else if row[3] == "no room for more than {limits.routes} routes" {
+    expect written.routes.size == limits.routes
+  } else {
+    expect row[3] == "no room for its marks" and places.has(none)
+  }
+}
+
+test "the report tells the truth about each mark and route, exactly once" (
+  boats: List<Boat>,
+  marks: Room,
+  routes: Few,
+  stops: Room,
+) {
+  charts = List.filled_by(boats.size, file => boats[file].chart(file))
+  file_names = List.filled_by(boats.size, file => "boat{file}")
+  limits = Limits { marks, routes, stops }
+  var pool = Pool.new()
+  for chart in charts { pool.add(chart) }
+  combined = combine(pool, :old, limits, 10_000) catch TooManyHazards(_) { return }
+
+  // Rows are crossed off as they're explained.
+  var rows =
+    rows_of(left_out(pool, combined, file_names, limits) + details(pool, combined, file_names))
+  for file, chart in charts {
+    var new_names = List<Text?>()
+    for own in chart.marks {
+      if own.is_private {
+        new_names.push(none)
+        continue
+      }
+
+      row = cross_off(edit rows, file_names[file], own.name)
+      check_mark(row, own, combined.chart, limits)
+      new_names.push(row[3].strip_prefix("-> ").map(name => copy name))
+    }
+
+    for own in chart.routes {
+      row = cross_off(edit rows, file_names[file], own.name)
+      if own.stops.any(stop => chart.marks[stop].is_private) {
+        expect row[0] == "Routes left out:" and row[3] == "it uses a private mark"
+      } else {
+        check_route(row, own.stops.map(stop => new_names[stop]), combined.chart, limits)
+      }
+    }
+
+    private = boats[file].sightings.count(((sort, _)) => sort.is_private)
+    hazards = boats[file].sightings.count(((sort, _)) => sort is :secret_rock)
+    if private > 0 {
+      counts =
+        "{private.with_noun("mark", "marks")}, including {hazards.with_noun("hazard", "hazards")}"
+      expect cross_off(edit rows, file_names[file], counts)[0] == "Withheld as private:"
+    }
+  }
+
+  expect rows == []
+}
+
+fn cross_off(edit rows: List<List<Text>>, file: Str, name: Str) -> List<Text> {
+  at = rows.find_where(row => row[1] == file and row[2] == name)
+    else panic("{name} of {file} isn't in the report")
+  rows.remove(at)
+}

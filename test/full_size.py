@@ -3,14 +3,19 @@
 import math
 import os
 import random
+import re
 import subprocess
 import sys
-from collections import defaultdict
+from collections import defaultdict, deque
+from itertools import groupby
 
 sys.dont_write_bytecode = True
 from plotter_files import GROUND, NEW, OLD, ROCK, WRECK, Mark, Route, read, write
 
 TOLERANCE = 25
+LABELS = [
+    "wreck", "snagged gear", "rock", "harbor approach", "anchorage", "fishing ground", "turning point"
+]
 rng = random.Random(1)
 
 
@@ -28,7 +33,10 @@ def is_close(a, b):
 
 
 def write_boat(path, revision, places, hazard_count, scatter):
-    """Fills a file with sightings of the places, each up to `scatter` degrees north or south."""
+    """Fills a file with sightings of the places, each up to `scatter` degrees north or south.
+
+    Most names have a number, which outlasts shortening, and so shows where a new name came from.
+    """
     marks = []
     for index, (latitude, longitude) in enumerate(places[: revision.marks]):
         kind = WRECK + index % 3 if index < hazard_count else ROCK + 1 + index % 4
@@ -38,8 +46,8 @@ def write_boat(path, revision, places, hazard_count, scatter):
         marks.append(Mark("HEMMELIG" if is_private else name, kind, *position, is_private))
     shared = [index for index, mark in enumerate(marks) if not mark.is_private]
     routes = [
-        Route("HJEM", rng.choices(shared, k=rng.choice([2, 10, 30, revision.stops])))
-        for _ in range(revision.routes - 1)
+        Route(f"HJEM {index % 97}", rng.choices(shared, k=rng.choice([2, 10, 30, revision.stops])))
+        for index in range(revision.routes - 1)
     ]
     write(path, revision, marks, routes + [Route("PRIVAT", [0, 49, 1])])
     return read(path, revision)
@@ -55,8 +63,87 @@ def retraces(written, original):
     return len(written) - 1 in reached
 
 
+def sections_of(report):
+    """Maps each heading to its rows' cells."""
+    blocks = [block.splitlines() for block in report.split("\n\n")[1:]]
+    return {lines[0]: [re.split("  +", line.strip()) for line in lines[1:]] for lines in blocks}
+
+
+def is_printed_at(text, mark):
+    """Is this the mark's position, to the thousandth of a minute? All latitudes here are north."""
+    *numbers, side = re.fullmatch(r"(\d+)°([\d.]+)'N (\d+)°([\d.]+)'([EW])", text).groups()
+    north, north_minutes, east, east_minutes = map(float, numbers)
+    latitude = north * 60 + north_minutes
+    longitude = (east * 60 + east_minutes) * (1 if side == "E" else -1)
+    return max(abs(latitude - mark.latitude * 60), abs(longitude - mark.longitude * 60)) < 0.000501
+
+
+def is_named_after(written, original):
+    stem = written.name.split("#")[0]
+    number = re.findall(r"\d+", original.name)
+    return re.findall(r"\d+", stem) == number if number else original.name.startswith(stem.upper())
+
+
+def check_marks_listed(boats, marks, sections):
+    """Each shared mark is listed once, as kept or as left out. Returns each kept one's new mark."""
+    left_out = deque(sections["Marks left out for lack of room:"])
+    kept = deque(sections["Marks kept:"])
+    by_name = {mark.name: mark for mark in marks}
+    became, named = {}, set()
+    for path, (own_marks, _) in boats.items():
+        for index, own in enumerate(own_marks):
+            if own.is_private:
+                continue
+            cells = [path, own.name, LABELS[own.kind - 1]]
+            if left_out and left_out[0][:3] == cells and is_printed_at(left_out[0][3], own):
+                assert own.kind > ROCK
+                left_out.popleft()
+                continue
+            file, name, new_name, moved = kept.popleft()
+            written = became[path, index] = by_name[new_name.removeprefix("-> ")]
+            assert (file, name) == (path, own.name) and is_close(written, own)
+            assert -1e-6 <= float(moved.split()[1]) - meters_between(written, own) <= 0.101
+            if written not in named:
+                assert is_named_after(written, own) and meters_between(written, own) < 1.4
+                named.add(written)
+    assert not left_out and not kept and named == set(marks)
+    return became
+
+
+def check_routes_listed(boats, marks, routes, revision, became, sections):
+    """Each route is listed once: as kept if there was room for it, and otherwise with the reason."""
+    left_out, kept, withheld = [], [], []
+    taken, written = {mark for mark in marks if mark.kind <= ROCK}, {}
+    for path, (own_marks, own_routes) in boats.items():
+        for own in own_routes:
+            if any(own_marks[stop].is_private for stop in own.stops):
+                withheld.append([path, own.name, "it uses a private mark"])
+                continue
+            # The marks of one boat are far apart here, so each that's left out is a place of its own.
+            visits = [became.get((path, stop), stop) for stop in own.stops]
+            trip = tuple(place for place, _ in groupby(visits))
+            if len(trip) < 2:
+                left_out.append([path, own.name, "it has fewer than two places after merging"])
+            elif trip in written:
+                kept.append([path, own.name, f"-> {written[trip].name}"])
+            elif len(trip) > revision.stops:
+                left_out.append([path, own.name, f"no room for more than {revision.stops} stops"])
+            elif len(written) == revision.routes:
+                left_out.append([path, own.name, f"no room for more than {revision.routes} routes"])
+            elif len(taken) + len(set(trip) - taken) > revision.marks:
+                left_out.append([path, own.name, "no room for its marks"])
+            else:
+                route = written[trip] = routes[len(written)]
+                assert tuple(marks[stop] for stop in route.stops) == trip
+                assert is_named_after(route, own)
+                kept.append([path, own.name, f"-> {route.name}"])
+                taken.update(trip)
+    assert len(written) == len(routes)
+    assert sections["Routes kept:"] == kept and sections["Routes left out:"] == left_out + withheld
+
+
 def check(boats, plotter, revision):
-    command = [os.environ["PROGRAM"], "combine", *boats, "-p", plotter, "-t", str(TOLERANCE)]
+    command = [os.environ["PROGRAM"], "combine", *boats, "-p", plotter, "-t", str(TOLERANCE), "--details"]
     report = subprocess.run(command + ["-o", "out"], check=True, stdout=subprocess.PIPE).stdout.decode()
     marks, routes = read("out", revision)
     assert len(marks) == revision.marks and routes
@@ -76,8 +163,10 @@ def check(boats, plotter, revision):
         if not any(is_close(mark, near) for near in bands[round(mark.latitude * 2000), mark.kind])
     ]
     assert all(mark.kind > ROCK for mark in missing)
-    listed = report.split("Marks left out for lack of room:\n")[1].split("\n\n")[0].splitlines()
-    assert 0 < len(missing) <= len(listed)
+    sections = sections_of(report)
+    assert 0 < len(missing) <= len(sections["Marks left out for lack of room:"])
+    became = check_marks_listed(boats, marks, sections)
+    check_routes_listed(boats, marks, routes, revision, became, sections)
 
     by_first_stop = defaultdict(list)
     for own_marks, own_routes in boats.values():

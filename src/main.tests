@@ -3,7 +3,7 @@ import server/scenarios {
   CommandResult, check_all_or_nothing, check_concurrent, read_file_bytes, run_command,
   start_command, write_file,
 }
-import ./chart { Chart, Mark, Route }
+import ./chart { Chart, Kind, Mark, Route }
 import ./samples { mark, private_mark, route }
 
 fn havbris() -> Chart {
@@ -176,6 +176,52 @@ test "the report lists all that a full plotter leaves out" with scenarios {
     expect run_command("combine full -p old -t 25 -o out --details").stdout
       .ends_with("Tur 1 igjen   -> TUR 1\n")
   })
+}
+
+// A private mark may have a shared mark's name, be at the same place, or be too exact to store.
+table Disguise | title: Str {
+  own_name     | "Hemmelig"
+  wreck_name   | "VRAK"
+  harbor_name  | "Innseiling Røst"
+}
+
+type Offset = Int where -20 <= it <= 20
+data Secret { disguise: Disguise, offset: Offset, is_hazard: Bool }
+
+test "nothing that a run prints or saves depends on a private mark's name or position" (
+  secrets: List<(Secret, Disguise, Offset)>,
+  plotter: Plotter,
+  is_refused: Bool,
+) with scenarios {
+  one = secrets.map(((secret, _, _)) => secret)
+  other = secrets.map(((secret, disguise, offset)) => Secret { ..secret, disguise, offset })
+  command =
+    "combine own terna -p {plotter.name} -t {if is_refused { 0 } else { 25 }} -o out --details"
+  with_tool(() => {
+    write_chart("own", havbris_with(one), :new)
+    first = (run_command(command), read_file_bytes("out"))
+    write_chart("own", havbris_with(other), :new)
+    expect (run_command(command), read_file_bytes("out")) == first
+    expect first.0.exit_code == if is_refused { 1 } else { 0 }
+  })
+}
+
+// The private marks come first, where they would give their places a name and a position.
+fn havbris_with(secrets: [Secret]) -> Chart {
+  private = secrets.map(secret => {
+    kind: Kind = if secret.is_hazard { :wreck } else { :approach }
+    private_mark(
+      secret.disguise.title,
+      kind,
+      secret.offset + if secret.is_hazard { 0 } else { 1000 },
+    )
+  })
+
+  Chart {
+    marks: private + havbris().marks,
+    routes: havbris().routes
+      .map(each => route(each.name, each.stops.map(stop => Size(stop + private.size)))),
+  }
 }
 
 test "an input is never replaced" with scenarios {

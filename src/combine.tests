@@ -50,6 +50,14 @@ test "a place that two boats have beats one that a single boat marked three time
   expect combined.chart.marks == [mark("B", :ground, 50)]
 }
 
+test "a blank name becomes the word for its kind" {
+  chart = Chart { marks: Kind.all.map(kind => mark("", kind, 0)), routes: [route("", [0, 1])] }
+  written = combine(pool_of([chart]), :new, Limits { marks: 9, routes: 9, stops: 9 }, 10_000).chart
+  expect written.marks.map(each => each.name)
+    == ["Vrak", "Heft", "Skjær", "Innseiling", "Ankring", "Felt", "Punkt"]
+  expect written.routes == [route("Rute", [0, 1])]
+}
+
 // A small, crowded world, in which marks often merge and the plotter is often full.
 type Spot = Int where 0 <= it <= 40
 type Room = Int where 0 <= it <= 8

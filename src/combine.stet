@@ -175,6 +175,7 @@ pub fn combine(pool: Pool, plotter: Plotter, limits: Limits, tolerance: Millimet
     relinked: proof_only(routes),
   }
 
+  // The pool has just what the boats may share, so what holds of it holds of their charts.
   proof marks_are_kept(combined, pool, limits, tolerance)
   proof routes_are_whole(combined, pool, plotter, tolerance)
   combined

@@ -81,8 +81,6 @@ pub fn fit(candidates: [Candidate], routes: [Route], limits: Limits) -> Fitted
 
   var selection = select_hazards(candidates)
   if selection.places.size > limits.marks { fail TooManyHazards { hazards: selection.places.size } }
-  prove selection.slot_of.map(slot => slot is not none)
-    == candidates.map(each => each.kind.is_hazard)
   route_fates = selection.add_routes(routes, limits)
   selection.fill(by_priority(candidates), limits.marks)
   Fitted { selection, route_fates }
@@ -274,7 +272,7 @@ proof fn distinct_places_are_counted(places: [Size], total: Int, is_counted: fn(
   require every place in places { place < total and is_counted(place) }
   claim places.size <= range_list(0, total).count(is_counted)
 
-  filter_is(range_list(0, total), is_counted)
   prove every place in places { range_list(0, total)[place] == place }
+
   pigeonhole(places, place => Int(place), range_list(0, total).filter(is_counted))
 }

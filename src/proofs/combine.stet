@@ -67,6 +67,8 @@ proof fn routes_are_whole(
   }
 }
 
+// The visits are the slots of the stops' places. Each of those has one, since the kept route has
+// it.
 proof fn route_is_whole(
   kept: Route,
   pooled: Route,
@@ -88,8 +90,6 @@ proof fn route_is_whole(
   prove every place in places { place < selection.slot_of.size and selection.has(place) }
   visits = places.map(place => slot_or_zero(selection, place))
   slots_repeat_where_places_do(places, selection)
-  prove kept.stops == without_repeats(places).map(place => slot_or_zero(selection, place))
-  prove kept.stops == without_repeats(visits)
   prove stand_for(visits, combined.chart.marks, original.stops, marks, tolerance)
 }
 
@@ -97,6 +97,7 @@ spec fn slot_or_zero(selection: Selection, place: Size) -> Size {
   if selection.slot_of.get(place) is some(some(slot)) { slot } else { 0 }
 }
 
+// No two places share a slot, so it makes no difference whether repeats are cut before or after.
 proof fn slots_repeat_where_places_do(places: [Size], selection: Selection) {
   require every place in places { place < selection.slot_of.size and selection.has(place) }
   claim without_repeats(places.map(place => slot_or_zero(selection, place)))

@@ -132,6 +132,11 @@ pub fn combine(pool: Pool, plotter: Plotter, limits: Limits, tolerance: Millimet
     }
   }
 
+  // The places that those reasons count are the ones that merging the pool's marks gives.
+  claim if succeeds {
+    result.merged == merge(pool.marks.map(pooled => pooled.mark), plotter.unit, tolerance)
+  }
+
   // It refuses only if a mark can't be stored within the tolerance, or the hazards don't fit.
   claim if fails TooCoarse(_) {
     any pooled in pool.marks {

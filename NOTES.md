@@ -43,6 +43,8 @@ Room
 - The rest goes to harbor approaches, anchorages, fishing grounds and then turning points. Within a
   kind, a place that more files have comes first, and then the order given.
 - The file has its marks in the order that they got room, with new ids.
+- The report is printed after the file is saved. If it can't be printed, the exit code isn't 0, but
+  the new file stays.
 
 Names
 - The old plotter gets capitals, with ÆØÅ. Other letters lose their accents, Ä and Ö become Æ and Ø,

@@ -50,22 +50,41 @@ Put the most trusted file first, since the first mark of a place gives it its po
 
 ## How sure it is
 
-**Proved,** from the files' marks and routes to the chart that's saved:
-- A mark that's kept is of its own kind, and within the tolerance of where its boat put it.
-- A shared mark is left out only if it's no hazard and the plotter is full.
-- Private marks are removed before any merging or naming, and every mark in the chart is at the
-  rounded position of one that isn't private.
-- Every route in the chart visits all the places of a boat's route, in the same order.
-- The chart has no more marks, routes or stops than the plotter holds, and its names are distinct.
-- The program saves nothing but such a chart.
+**Proved,** from the command line and the bytes of the files that it names, to the bytes that are
+saved. src/promises.stet states the first three, and the top of src/main.stet ties them to the run.
+- Each shared mark has a mark of its kind in the new file, within your tolerance of where its boat
+  put it. The only exception is one that's no hazard, when the plotter is full.
+- Each mark in the new file takes its kind, its rounded position and its name from one mark that
+  isn't private: the first that it stands for. The name is that mark's, shortened, perhaps with a #
+  and a number.
+- Each route in the new file is one of the boats' routes that has no private mark, and is named
+  after it in the same way. It visits all of that route's stops in order, each within the tolerance.
+- Every route without a private mark is in the new file, once merged, unless it has fewer than two
+  places or too many stops, or the hazards and the earlier routes have left no room for it.
+- The new file has no more marks, routes or stops than the plotter holds, and its names are distinct.
+- Files that were read are refused only if the plotter's units can't store a mark within the
+  tolerance, or the hazards don't fit after merging.
+- The report's tables have a row, with the file and the name, for each shared mark and each route
+  that was left out. A combine that exits with 0 has saved its file and printed those tables.
+- Nothing else is saved, and only `--out` is written, after each input was found to be another file.
 
-**Checked on every run:** the new file is read back before it's saved, and has to give exactly that
-chart. This also covers the length and the letters of its names.
+The proofs are about runs that don't panic. They take the library's word for the command line, the
+files' bytes and whether two paths are one file, and they use these parts, which are **only tested:**
+- What a file's bytes mean, and each plotter's units and limits. A second reader and writer checks
+  them, on ten full files at once.
+- The measure of distance, which is compared with Vincenty's formula, and the rounding to units.
+- How a name is spelled and shortened, and which names count as the same.
+- How the report's rows become text. Tests read it back, and match each row to the boats' files and
+  the new one, for small generated fleets and for ten full files.
 
-**Only tested:**
-- Reading the files, and passing them and the options on. A second reader and writer checks the
-  formats, on ten full files at once.
-- The measure of distance that the proofs rely on, and which kinds are hazards.
-- That marks which could merge do, which routes and other marks get room, and how names are chosen.
-- That the report lists all that was left out, and names no private mark.
-- That an input is never replaced, and that a crash leaves the old output or the new one.
+**Also only tested:**
+- That marks which could merge do, and which marks get the room that hazards and routes leave.
+- Which of the names that clash gets a number.
+- The report's summary, its count of private marks, the words of its reasons, and `--details`.
+- That nothing printed depends on a private mark's name or position.
+- That a link to an input is refused, and that a crash leaves the old output or the new one.
+- The `show` command, the error messages and the other exit codes.
+
+**Checked on every run:** the new file is read back before it's saved, and has to give exactly the
+chart that was made. That's why the proofs reach its bytes, and it also covers the length and the
+letters of its names.

@@ -78,6 +78,14 @@ spec fn was_read(chart: Chart, file: cli.File) -> Bool {
   }
 }
 
+spec fn has_saved_and_told(files: [cli.File]) -> Bool {
+  io.save returned _ and any combine(pool, _, limits, _) returned combined {
+    any print(text) returned _ {
+      text == report.left_out(pool, combined, names_of(files), limits)
+    }
+  }
+}
+
 fn read_chart_file(file: cli.File) -> ChartFile fails Failure {
   claim if succeeds { was_read(result.chart, file) }
 
@@ -121,6 +129,8 @@ fn read_pool(files: [cli.File], out: cli.File) -> Pool fails Failure {
 fn names_of(files: [cli.File]) -> List<Text> { files.map(file => copy file.text()) }
 
 fn combine_files(files: [cli.File], options: Options) fails Failure {
+  claim if succeeds { has_saved_and_told(files) }
+
   pool = read_pool(files, options.out)
   plotter = options.plotter
   file_names = names_of(files)
@@ -155,13 +165,7 @@ fn main() -> u8 {
   // A combine that exits with 0 has saved its file, and printed what it left out.
   claim combine.combine.calls.size <= 1
   claim if result == 0 {
-    after cli.read<Command>(_, _, _, _, _) returned :combine(files, _) {
-      io.save returned _ and any combine(pool, _, limits, _) returned combined {
-        any print(text) returned _ {
-          text == report.left_out(pool, combined, names_of(files), limits)
-        }
-      }
-    }
+    after cli.read<Command>(_, _, _, _, _) returned :combine(files, _) { has_saved_and_told(files) }
   }
 
   command = cli.read<Command>("plotmerge") catch e { return cli.report(e) }

@@ -51,7 +51,7 @@ Put the most trusted file first, since the first mark of a place gives it its po
 ## How sure it is
 
 **Proved,** from the command line and the bytes of the files that it names, to the bytes that are
-saved. src/promises.stet states the first three, and the top of src/main.stet ties them to the run.
+saved. src/promises.stet states the main rules, and the top of src/main.stet ties them to the run.
 - Each shared mark has a mark of its kind in the new file, within your tolerance of where its boat
   put it. The only exception is one that's no hazard, when the plotter is full.
 - Each mark in the new file takes its kind, its rounded position and its name from one mark that
@@ -62,8 +62,8 @@ saved. src/promises.stet states the first three, and the top of src/main.stet ti
 - Every route without a private mark is in the new file, once merged, unless it has fewer than two
   places or too many stops, or the hazards and the earlier routes have left no room for it.
 - The new file has no more marks, routes or stops than the plotter holds, and its names are distinct.
-- Files that were read are refused only if the plotter's units can't store a mark within the
-  tolerance, or the hazards don't fit after merging.
+- Merging and fitting refuse only if the plotter's units can't store a mark within the tolerance,
+  or the hazards don't fit after merging.
 - The report's tables have a row, with the file and the name, for each shared mark and each route
   that was left out. A combine that exits with 0 has saved its file and printed those tables.
 - Nothing else is saved, and only `--out` is written, after each input was found to be another file.
@@ -83,6 +83,7 @@ files' bytes and whether two paths are one file, and they use these parts, which
 - The report's summary, its count of private marks, the words of its reasons, and `--details`.
 - That nothing printed depends on a private mark's name or position.
 - That a link to an input is refused, and that a crash leaves the old output or the new one.
+- That a valid command line and valid files are accepted.
 - The `show` command, the error messages and the other exit codes.
 
 **Checked on every run:** the new file is read back before it's saved, and has to give exactly the

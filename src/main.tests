@@ -178,6 +178,26 @@ test "the report lists all that a full plotter leaves out" with scenarios {
   })
 }
 
+test "two boats with the same route share it once" with scenarios {
+  // When Midtre is first seen, only Ytre is in reach. Indre comes later, and is nearer.
+  chart = Chart {
+    marks: [
+      mark("Ytre", :turn, 0),
+      mark("Midtre", :turn, 11),
+      mark("Indre", :turn, 16),
+      mark("Havna", :approach, 500),
+    ],
+    routes: [route("Hjem", [1, 3])],
+  }
+
+  with_tool(() => {
+    write_chart("one", chart, :new)
+    write_chart("other", chart, :new)
+    expect run_command("combine one other -p old -t 25 -o out").exit_code == 0
+    expect run_command("show out").stdout.ends_with("Routes:\n  HJEM  YTRE > HAVNA\n")
+  })
+}
+
 // A private mark may have a shared mark's name, be at the same place, or be too exact to store.
 table Disguise | title: Str {
   own_name     | "Hemmelig"

@@ -158,3 +158,9 @@ test "the chart is the same whatever the private marks are" (
   limits = Limits { marks: 3 * marks, routes: 3, stops: 9 }
   expect combined_chart(changed, limits) == combined_chart(charts, limits)
 }
+
+test "giving every file twice changes nothing" (boats: List<Boat>, marks: Room, routes: Room) {
+  charts = boats.map(boat => boat.chart())
+  limits = Limits { marks: 3 * marks, routes, stops: 9 }
+  expect combined_chart(charts + charts, limits) == combined_chart(charts, limits)
+}

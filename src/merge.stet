@@ -28,6 +28,17 @@ pub fn merge(marks: [Mark], unit: Unit, tolerance: Millimeters) -> Merged fails 
     }
   }
 
+  // Marks of one kind at the very same position are one place.
+  claim if succeeds {
+    every i, one in marks {
+      every j, other in marks {
+        if one.kind == other.kind and one.position == other.position {
+          result.place_of[i] == result.place_of[j]
+        }
+      }
+    }
+  }
+
   // No place is made up.
   claim if succeeds {
     every place in result.places {

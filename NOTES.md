@@ -23,8 +23,9 @@
 
 ## Other rules
 Merging
-- A mark joins the nearest place of its kind that's within the tolerance, or the earlier one in a
-  tie. If there's none, it starts a place, which never moves. Names play no part.
+- A mark joins the nearest place so far of its kind that's within the tolerance, or the earlier one
+  in a tie. If there's none, it starts a place, which never moves. Names play no part.
+- Marks of one kind at the very same position are always one place: a copy goes where the first went.
 - Marks are taken in the order given, and no other grouping is tried, even if it would save room.
 - If a mark starts a place that the plotter's units can't store within the tolerance, the run is
   refused, even if that place would have been left out. A tolerance of 2 m is always enough.

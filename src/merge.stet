@@ -19,7 +19,8 @@ pub fn Place.can_stand_for(self, mark: Mark, tolerance: Millimeters) -> Bool {
 }
 
 // Each mark joins the nearest place that can stand for it, or the earlier of two that are as near.
-// If there's none, it starts a new place.
+// If there's none, it starts a new place. A copy of an earlier mark goes where that one went, even
+// if a nearer place has started since.
 pub fn merge(marks: [Mark], unit: Unit, tolerance: Millimeters) -> Merged fails TooCoarse {
   claim if succeeds {
     result.place_of.size == marks.size and every index, mark in marks {
@@ -68,23 +69,34 @@ pub fn merge(marks: [Mark], unit: Unit, tolerance: Millimeters) -> Merged fails 
   }
 
   var places = List<Place>(), place_of = List<Size>(), grid = Grid.new(tolerance)
+  var seen = Map<(Kind, Position), Size>()
   for index, mark in marks {
-    nearest = grid.near(mark.kind, mark.position)
-      .min_by(at => (distance(mark.position, places[at].position), at))
-    if nearest is some(at) and places[at].can_stand_for(mark, tolerance) {
-      place_of.push(at)
-      continue
+    invariant place_of.size == index
+    invariant every at, earlier in marks[..index] {
+      seen.get((earlier.kind, earlier.position)) == place_of[at]
     }
 
-    position = mark.position.rounded(unit)
-    shift = distance(mark.position, position)
-    if shift > tolerance { fail TooCoarse { mark: index, shift } }
-    grid.add(mark.kind, position, places.size)
-    place_of.push(places.size)
-    places.push(Place { kind: mark.kind, position, first: index })
+    found = seen.get((mark.kind, mark.position)) else nearest_place(mark, places, grid)
+    if found is some(at) and places[at].can_stand_for(mark, tolerance) {
+      place_of.push(at)
+    } else {
+      position = mark.position.rounded(unit)
+      shift = distance(mark.position, position)
+      if shift > tolerance { fail TooCoarse { mark: index, shift } }
+      grid.add(mark.kind, position, places.size)
+      place_of.push(places.size)
+      places.push(Place { kind: mark.kind, position, first: index })
+    }
+
+    seen[(mark.kind, mark.position)] = place_of[index]
   }
 
   Merged { places, place_of }
+}
+
+fn nearest_place(mark: Mark, places: [Place], grid: Grid) -> Size? {
+  grid.near(mark.kind, mark.position)
+    .min_by(at => (distance(mark.position, places[at].position), at))
 }
 
 // Sorts places into cubes of space that are wider than the tolerance, so that all the places in

@@ -24,6 +24,10 @@ test "a mark joins the nearest place, and the earlier one in a tie" {
   expect places_of(wrecks([0, 8, 4]), 10) == [0, 1, 0]
 }
 
+test "a copy of a mark goes where the original went, though a nearer place has started" {
+  expect places_of(wrecks([0, 5, 8, 5, 6]), 10) == [0, 0, 1, 0, 1]
+}
+
 test "a mark merges at exactly the tolerance, and not a millimeter beyond" {
   gap = distance(north(0), north(5))
   expect merge(wrecks([0, 5]), old_unit, gap).place_of == [0, 0]
@@ -51,7 +55,15 @@ test "rounding to the plotter's units counts against the tolerance" {
 // Compares each mark with every place, with no grid.
 fn plain_merge(marks: [Mark], tolerance: Size) -> List<Size> {
   var places = List<Mark>(), place_of = List<Size>()
-  for each in marks {
+  for index, each in marks {
+    original = marks[..index].find_where(
+      other => other.kind == each.kind and other.position == each.position
+    )
+    if original is some(at) {
+      place_of.push(place_of[at])
+      continue
+    }
+
     var best = places.size, best_gap = tolerance + 1
     for at, place in places {
       gap = distance(each.position, place.position)

@@ -7,6 +7,7 @@ test "repeated names are numbered" {
   expect named(["Flu", "FLU", "flu"], :new) == ["Flu", "FLU#2", "flu#3"]
   expect named(["Storholmen", "Storholmsund"], :old) == ["STORHOLM", "STORHO#2"]
   expect named(["Bøyen 12", "Bøyen 12"], :old) == ["BØYEN 12", "BØY 12#2"]
+  expect named(["WPT00123", "WPT00123"], :old) == ["WPT00123", "W00123#2"]
 }
 
 test "a name that already fits stays with its owner" {

@@ -32,6 +32,19 @@ test "numbers and compass points outlast words" {
   expect wreck_name("1234567 89", :old) == "1234567"
 }
 
+test "a number isn't cut to make room for letters" {
+  expect wreck_name("Heftet105", :old) == "HEFTE105"
+  expect wreck_name("Garnlenke12", :old) == "GARNLE12"
+  expect wreck_name("Ny båe NV 120", :old) == "NV 120"
+  expect wreck_name("Garn 2024 nr 15", :old) == "2024 15"
+  expect wreck_name("Vrak 45m NØ 120", :old) == "45M 120"
+}
+
+test "a number that doesn't fit is left out, and isn't cut to another number" {
+  expect wreck_name("Teine 2024 1234", :old) == "2024"
+  expect wreck_name("Vrak 12.03.2024", :old) == "12.03"
+}
+
 test "the new plotter's limit is in bytes" {
   expect wreck_name("å".repeat(17), :new) == "å".repeat(16)
 }

@@ -52,3 +52,39 @@ test "the new plotter's limit is in bytes" {
 test "any name ends up in the old plotter's letters" (name: Text) {
   expect wreck_name(name, :old).char_list().all(letter => old_byte(letter) is not none)
 }
+
+// A name is any row of these, so its numbers may stand alone, be inside a word or be in a date.
+table Piece | spelled: Str {
+  space     | " "
+  dot       | "."
+  letter    | "m"
+  tiny_word | " nr "
+  compass   | " nordvest "
+  own_kind  | "Vrak "
+  word      | "Storholmen"
+  digit     | "7"
+  number    | "105"
+}
+
+type Room = Int where 1 <= it <= 32
+
+fn numbers_in(name: Str) -> List<Text> {
+  unicode
+    .split_where(name, letter => not letter.is_digit())
+    .filter(number => not number.is_empty())
+    .map(number => copy number)
+}
+
+test "a name keeps as many of its numbers as there's room for, each of them whole" (
+  pieces: List<Piece>,
+  plotter: Plotter,
+  room: Room,
+) {
+  name = pieces.map(piece => piece.spelled).join("")
+  var numbers = numbers_in(name)
+  while numbers.size > 1 and numbers.join(" ").size > room { _ = numbers.pop() }
+
+  // Only a number that's too long by itself is cut.
+  expect numbers_in(shorten(words_of(name, plotter), "Vrak", plotter, room))
+    == numbers.map(number => copy number.first_bytes(room))
+}

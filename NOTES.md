@@ -52,7 +52,8 @@ Names
   and what it can't show becomes a space. Neither plotter gets control or invisible characters.
 - A name that's too long loses small words such as "ved", and has compass points cut to initials.
   Then it loses the word for its own kind, such as "Vrak", and then words are dropped or trimmed.
-  Numbers go last.
+  Numbers go last, even inside a word, and go whole, from the end. Only a first number that's too
+  long by itself loses digits.
 - A blank name becomes the Norwegian word for its kind, or "Rute". So does one that's blank once
   it's shortened.
 - Names that clash, whatever their case, get #2, #3 and so on. A name that fits as it is stays with

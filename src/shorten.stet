@@ -89,7 +89,7 @@ pub fn shorten(words: [Text], generic: Str, plotter: Plotter, room: Size) -> Tex
   while not fits(short.join(" "), plotter, room) and trim_longest(edit short) {}
 
   var name = short.join(" ")
-  while not fits(name, plotter, room) or name.ends_with(" ") { name = without_last_letter(name) }
+  while not fits(name, plotter, room) or name.ends_with(" ") { name = cut_once(name) }
   name
 }
 
@@ -104,12 +104,40 @@ fn without(words: [Text], matches: fn(Str) -> Bool) -> List<Text> {
 
 // The last word goes last, since it tends to name the place. Returns false if none can go.
 fn drop_word(edit words: List<Text>) -> Bool {
-  last = words.find_last_where(word => trimmable_size(word) >= shortest_word) else return false
+  last = words.find_last_where(word => trimmable_size(word) >= shortest_word)
+    else return drop_word_for_number(edit words)
   if words.size == 1 { return false }
   words.remove(
     words[..last].find_last_where(word => trimmable_size(word) >= shortest_word) else last
   )
   true
+}
+
+// Even the shortest words go before a number does. Returns false if none can go.
+fn drop_word_for_number(edit words: List<Text>) -> Bool {
+  if not words.any(word => has_digit(word)) { return false }
+  words.remove(words.find_where(word => not has_digit(word)) else return false)
+  true
+}
+
+// The last resort. It cuts letters from the end, around any numbers, and then whole numbers, since
+// a part of one reads as another number. Only a number that's all that's left loses a digit.
+fn cut_once(name: Str) -> Text {
+  letters = unicode.graphemes(name).list()
+  for at in reverse 0..letters.size {
+    if is_spare(letters, at) { return letters[..at].join("") + letters[at + 1..].join("") }
+  }
+
+  end = letters.find_last_where(letter => not has_digit(letter)) else letters.size - 1
+  letters[..end].join("")
+}
+
+// Can this letter go without changing a number? One that keeps two numbers apart can't.
+fn is_spare(letters: [Str], at: Size) -> Bool {
+  if has_digit(letters[at]) { return false }
+  if at == letters.size - 1 { return true }
+  is_between_digits = at > 0 and has_digit(letters[at - 1]) and has_digit(letters[at + 1])
+  letters[at] != " " and not is_between_digits
 }
 
 // Returns false if every word is as short as it may get.
@@ -130,8 +158,10 @@ fn shortest(word: Str) -> Text {
 
 // Numbers are spared, like compass points, since they tell one mark from its neighbor.
 fn trimmable_size(word: Str) -> Int {
-  if word.bytes.any(byte => byte.is_digit()) { 0 } else { unicode.grapheme_count(word) }
+  if has_digit(word) { 0 } else { unicode.grapheme_count(word) }
 }
+
+fn has_digit(text: Str) -> Bool { text.bytes.any(byte => byte.is_digit()) }
 
 fn without_last_letter(text: Str) -> Text {
   copy unicode.first_graphemes(text, unicode.grapheme_count(text) - 1)

@@ -1,5 +1,5 @@
 #!/bin/sh
-# Tries what the simulated machine's tests don't: links to an input, and a report that's lost.
+# Tries what the simulated machine's tests don't: links to an input, and where the report goes.
 set -eu
 
 examples=$(dirname "$0")/../examples
@@ -28,3 +28,26 @@ test "$code" = 3
 grep -q '^plotmerge: the listing is incomplete' error
 "$PROGRAM" combine havbris.wpt -p old -t 25 -o told > report
 cmp untold told
+
+# The report goes to standard output, so the file can't go there too, by any name.
+expect_clash() {
+  test "$1" = 2
+  echo "plotmerge: --out is standard output, where the report goes" | diff - error
+  test ! -s both
+}
+
+for out in both here/both /dev/stdout /dev/fd/1; do
+  code=0
+  "$PROGRAM" combine havbris.wpt -p old -t 25 -o "$out" > both 2> error || code=$?
+  expect_clash "$code"
+done
+
+{
+  code=0
+  "$PROGRAM" combine havbris.wpt -p old -t 25 -o /dev/stdout 2> error || code=$?
+  echo "$code" > code
+} | cat > both
+expect_clash "$(cat code)"
+
+# Both may be thrown away, to see only whether the files can be combined.
+"$PROGRAM" combine havbris.wpt -p old -t 25 -o /dev/null > /dev/null

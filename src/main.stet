@@ -27,6 +27,12 @@ claim before io.save(path, _, _) {
   }
 }
 
+// The file is never saved where the report goes, unless that's a device such as /dev/null.
+claim before io.save(path, _, _) {
+  io.is_same_file(path, standard_output()) returned false
+    or any io.stat(checked) returned some(found) { checked == path and found.kind is :char_device }
+}
+
 claim never uses files except [files.read, io.save]
 
 // Combines boats' waypoint and route files into one that fits a chosen plotter.
@@ -102,6 +108,8 @@ fn print(text: Str) fails Failure {
     fail Failure.write_failed("the listing is incomplete: {e}")
   }
 }
+
+fn standard_output() -> Path { "/dev/stdout" }
 
 // Replacing a boat's file with a shared one would destroy its private marks.
 fn refuse_to_overwrite(file: cli.File, out: cli.File) fails Failure {

@@ -36,7 +36,8 @@ Routes:
 
 - `-p` or `--plotter` is `old` or `new`. The inputs may be from either.
 - `-t` or `--tolerance` is the farthest that a mark may move, in whole meters.
-- `-o` or `--out` is the file to write. It's replaced if it exists, and can't be one of the inputs.
+- `-o` or `--out` is the file to write. It's replaced if it exists. It can't be one of the inputs,
+  or the file or pipe that the report is sent to.
 - `--details` also lists what each kept mark and route is now called, and how far each mark moved.
 
 Put the most trusted file first, since the first mark of a place gives it its position and name.

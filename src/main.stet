@@ -111,6 +111,20 @@ fn print(text: Str) fails Failure {
 
 fn standard_output() -> Path { "/dev/stdout" }
 
+// The report would be added to the file, or be lost when the file is replaced.
+fn refuse_standard_output(out: cli.File) fails Failure {
+  is_same = io.is_same_file(out.path(), standard_output()) catch e {
+    fail Failure.write_failed("{e}")
+  }
+
+  if not is_same { return }
+
+  found = io.stat(out.path()) catch e { fail Failure.write_failed("{e}") }
+  if found?.kind != :char_device {
+    fail Failure.bad_input("--out is standard output, where the report goes")
+  }
+}
+
 // Replacing a boat's file with a shared one would destroy its private marks.
 fn refuse_to_overwrite(file: cli.File, out: cli.File) fails Failure {
   is_same = io.is_same_file(file.path(), out.path()) catch e { fail Failure.bad_input("{e}") }
@@ -139,6 +153,7 @@ fn names_of(files: [cli.File]) -> List<Text> { files.map(file => copy file.text(
 fn combine_files(files: [cli.File], options: Options) fails Failure {
   claim if succeeds { has_saved_and_told(files) }
 
+  refuse_standard_output(options.out)
   pool = read_pool(files, options.out)
   plotter = options.plotter
   file_names = names_of(files)

@@ -11,7 +11,11 @@ pub fn section(heading: Str, rows: [List<Text>]) -> Text {
   "\n{heading}:\n{lines.join("")}"
 }
 
-pub fn mark_cells(mark: Mark) -> List<Text> { [mark.name, mark.kind.label, "{mark.position}"] }
+pub fn mark_cells(mark: Mark) -> List<Text> {
+  claim result.size > 0 and result[0] == mark.name
+
+  [mark.name, mark.kind.label, "{mark.position}"]
+}
 
 pub fn contents(file: ChartFile) -> Text {
   marks = file.chart.marks

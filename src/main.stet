@@ -148,7 +148,11 @@ fn read_pool(files: [cli.File], out: cli.File) -> Pool fails Failure {
   pool
 }
 
-fn names_of(files: [cli.File]) -> List<Text> { files.map(file => copy file.text()) }
+fn names_of(files: [cli.File]) -> List<Text> {
+  claim result.size == files.size and every index, file in files { result[index] == file.text() }
+
+  files.map(file => copy file.text())
+}
 
 fn combine_files(files: [cli.File], options: Options) fails Failure {
   claim if succeeds { has_saved_and_told(files) }

@@ -1,6 +1,10 @@
 # Notes
 
 ## Open questions about the spec
+- **May `--out` replace a boat's file that isn't an input?** We assume so, and apply rule 7 only to
+  the inputs. So `-o *.wpt`, with the output's name forgotten, replaces the first boat's file without
+  warning, and its private marks are gone. We could refuse to replace a file that has private marks,
+  or any file unless an option says so.
 - **Is any output not "a shared file"?** We assume not. Every combined file is treated as shared,
   so a skipper's own private marks are missing from it too.
 - **What about a hazard that's private?** Privacy wins. "Never dropped" is only about making room.
@@ -8,6 +12,14 @@
 - **Does "a chain of merges" reach across runs?** We assume not. The files have no record of where a
   mark once was, so a move is measured from the files that this run is given. A combined file that's
   combined again can move its marks again, so start from the boats' own files each time.
+  Two runs at 25 m can move a wreck 48 m. To stop that, a file would have to show that it's combined.
+- **How far does "private" reach?** We assume only to the flagged mark. The same spot is shared if any
+  file has it unflagged. So is the last turn on the route to it, however near. The report has that
+  route's name, which may be "Til Bestefars plass". We could withhold each of these too.
+- **Should merging look for the best grouping?** We assume not. Wrecks at 0, 40 and 20 m along a line
+  are two places at a tolerance of 25 m, where one would do, so a run can be refused for too many
+  hazards when another grouping would fit. And between two places, marks that are almost but not
+  exactly the same may join one each, so that a route through them is written twice.
 - **Which kinds are hazards?** We take wrecks, snagged gear and rocks.
 
 ## Rules that must always hold

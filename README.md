@@ -41,6 +41,8 @@ Routes:
 - `--details` also lists what each kept mark and route is now called, and how far each mark moved.
 
 Put the most trusted file first, since the first mark of a place gives it its position and name.
+Start from the boats' own files each time. The tolerance is for one run, so a combined file that's
+combined again can have its marks moved again.
 
 | Exit code | Meaning |
 |-|-|
@@ -58,28 +60,31 @@ saved. src/promises.stet states the main rules, and the top of src/main.stet tie
 - Each mark in the new file takes its kind, its rounded position and its name from one mark that
   isn't private: the first that it stands for. The name is that mark's, shortened, perhaps with a #
   and a number.
+- Marks of one kind at the very same position are merged into one place.
 - Each route in the new file is one of the boats' routes that has no private mark, and is named
   after it in the same way. It visits all of that route's stops in order, each within the tolerance.
 - Every route without a private mark is in the new file, once merged, unless it has fewer than two
   places or too many stops, or the hazards and the earlier routes have left no room for it.
-- The new file has no more marks, routes or stops than the plotter holds, and its names are distinct.
+- The new file has no more marks, routes or stops than the plotter holds. No two marks, or two
+  routes, have the same name.
 - Merging and fitting refuse only if the plotter's units can't store a mark within the tolerance,
   or the hazards don't fit after merging.
 - The report's tables have a row, with the file and the name, for each shared mark and each route
   that was left out. A combine that exits with 0 has saved its file and printed those tables.
 - Nothing else is saved, and only `--out` is written, after each input was found to be another file.
+  It's never the file or pipe that the report goes to.
 
 The proofs are about runs that don't panic. They take the library's word for the command line, the
 files' bytes and whether two paths are one file, and they use these parts, which are **only tested:**
 - What a file's bytes mean, and each plotter's units and limits. A second reader and writer checks
   them, on ten full files at once.
 - The measure of distance, which is compared with Vincenty's formula, and the rounding to units.
-- How a name is spelled and shortened, and which names count as the same.
+- How a name is spelled and shortened, that it keeps its numbers, and which names count as the same.
 - How the report's rows become text. Tests read it back, and match each row to the boats' files and
   the new one, for small generated fleets and for ten full files.
 
 **Also only tested:**
-- That marks which could merge do, and which marks get the room that hazards and routes leave.
+- That other marks which could merge do, and which marks get the room that hazards and routes leave.
 - Which of the names that clash gets a number.
 - The report's summary, its count of private marks, the words of its reasons, and `--details`.
 - That nothing printed depends on a private mark's name or position.

@@ -23,6 +23,7 @@ proof fn marks_are_kept(combined: Combined, pool: Pool, limits: Limits, toleranc
 
   claim keeps_marks(combined.chart, pool.charts, limits, tolerance)
 
+  // Each shared mark is in the pool, so it's enough to show this of the pool's marks.
   prove every index, pooled in pool.marks {
     combined.leaves_out(index)
       or any kept in combined.chart.marks { is_near(kept, pooled.mark, tolerance) }
@@ -87,6 +88,8 @@ proof fn route_is_whole(
   selection = combined.selection
   places = pooled.stops.map(mark => combined.merged.place_of[mark])
   prove every place in places { without_repeats(places).has(place) }
+
+  // So `slot_or_zero` never falls back on 0.
   prove every place in places { place < selection.slot_of.size and selection.has(place) }
   visits = places.map(place => slot_or_zero(selection, place))
   slots_repeat_where_places_do(places, selection)

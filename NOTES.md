@@ -5,22 +5,6 @@
   the inputs. So `-o *.wpt`, with the output's name forgotten, replaces the first boat's file without
   warning, and its private marks are gone. We could refuse to replace a file that has private marks,
   or any file unless an option says so.
-- **Is any output not "a shared file"?** We assume not. Every combined file is treated as shared,
-  so a skipper's own private marks are missing from it too.
-- **What about a hazard that's private?** Privacy wins. "Never dropped" is only about making room.
-  The report says how many of each file's private marks are hazards.
-- **Does "a chain of merges" reach across runs?** We assume not. The files have no record of where a
-  mark once was, so a move is measured from the files that this run is given. A combined file that's
-  combined again can move its marks again, so start from the boats' own files each time.
-  Two runs at 25 m can move a wreck 48 m. To stop that, a file would have to show that it's combined.
-- **How far does "private" reach?** We assume only to the flagged mark. The same spot is shared if any
-  file has it unflagged. So is the last turn on the route to it, however near. The report has that
-  route's name, which may be "Til Bestefars plass". We could withhold each of these too.
-- **Should merging look for the best grouping?** We assume not. Wrecks at 0, 40 and 20 m along a line
-  are two places at a tolerance of 25 m, where one would do, so a run can be refused for too many
-  hazards when another grouping would fit. And between two places, marks that are almost but not
-  exactly the same may join one each, so that a route through them is written twice.
-- **Which kinds are hazards?** We take wrecks, snagged gear and rocks.
 
 ## Rules that must always hold
 1. No mark ends up farther than my tolerance from where its boat put it, however many marks merge,
@@ -34,11 +18,19 @@
 7. The boats' own files are never changed, and I never get half a file.
 
 ## Other rules
+Privacy
+- Every combined file is a shared file, so a skipper's own private marks are missing from it too.
+- A private hazard is withheld like any private mark, and the report counts it.
+- "Private" reaches the flagged mark and the names of the routes that use it. The same spot is shared
+  if any file has it unflagged, and so are the turns on the way to it.
+
 Merging
+- The tolerance is for one run: a move is measured from the files that this run is given.
 - A mark joins the nearest place so far of its kind that's within the tolerance, or the earlier one
   in a tie. If there's none, it starts a place, which never moves. Names play no part.
 - Marks of one kind at the very same position are always one place: a copy goes where the first went.
-- Marks are taken in the order given, and no other grouping is tried, even if it would save room.
+- Marks are taken in the order given, and no other grouping is tried, even if it would save room or
+  let the hazards fit. Marks that are almost but not exactly the same may join one place each.
 - If a mark starts a place that the plotter's units can't store within the tolerance, the run is
   refused, even if that place would have been left out. A tolerance of 2 m is always enough.
 
@@ -51,6 +43,7 @@ Routes
 - A route with too many stops for the plotter is left out and listed, and isn't split.
 
 Room
+- Hazards are wrecks, snagged gear and rocks.
 - Hazards get room first. Then routes do, in the order given, each with all of its marks. One that
   doesn't fit doesn't stop a later one.
 - The rest goes to harbor approaches, anchorages, fishing grounds and then turning points. Within a

@@ -44,6 +44,10 @@ Put the most trusted file first, since the first mark of a place gives it its po
 Start from the boats' own files each time. The tolerance is for one run, so a combined file that's
 combined again can have its marks moved again.
 
+**"Private" covers only the flagged mark and the names of the routes that use it.** The same spot is
+still shared if any file has it unflagged, and so are the turns on the way to it, however near. Flag
+those too if they would give the place away.
+
 | Exit code | Meaning |
 |-|-|
 | 0 | The file was written, even if some things were left out. |

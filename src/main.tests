@@ -253,6 +253,15 @@ test "an input is never replaced" with scenarios {
   })
 }
 
+test "a boat's file isn't replaced when the output's name is forgotten" with scenarios {
+  with_tool(() => {
+    before = read_file_bytes("havbris")
+    expect run_command("combine -p new -t 25 -o havbris terna")
+      == failure(2, `"havbris" already exists. Give --replace to replace it`)
+    expect read_file_bytes("havbris") == before
+  })
+}
+
 test "a run that can't keep the rules leaves the output alone" with scenarios {
   with_tool(() => {
     write_file("out", "as it was")

@@ -33,6 +33,13 @@ claim before io.save(path, _, _) {
     or any io.stat(checked) returned some(found) { checked == path and found.kind is :char_device }
 }
 
+// A file is only replaced if the command line said --replace, and never if it has a private mark.
+claim before io.save(path, _, _) {
+  any cli.read<Command>(_, _, _, _, _) returned :combine(_, options) {
+    was_no_ordinary_file(path) or (options.replace and had_no_private_mark(path))
+  }
+}
+
 claim never uses files except [files.read, io.save]
 
 // Combines boats' waypoint and route files into one that fits a chosen plotter.
@@ -46,6 +53,7 @@ data Options {
   plotter: Plotter,  // the plotter that will load the file
   tolerance: u32,    // the farthest that a mark may move, in whole meters
   out: cli.File,     // the file to write
+  replace: Bool,     // replace that file if it exists, unless it has private marks
   details: Bool,     // also list each kept mark's new name, and how far it moved
 }
 
@@ -82,6 +90,22 @@ spec fn was_read(chart: Chart, file: cli.File) -> Bool {
   any io.read(path, _) returned bytes {
     path == file.path() and chart_file.decode(bytes) returns held and held.chart == chart
   }
+}
+
+spec fn was_no_ordinary_file(path: Path) -> Bool {
+  last io.stat(checked) returned found and checked == path and found?.kind != :file
+}
+
+// No plotter's file is larger than `max_file_size`.
+spec fn had_no_private_mark(path: Path) -> Bool {
+  (last io.read(checked, _) returned bytes and checked == path and not holds_private_mark(bytes))
+    or any io.read(tried, limit) failed problem {
+      tried == path and limit == chart_file.max_file_size and problem.reason is :too_large
+    }
+}
+
+spec fn holds_private_mark(bytes: [u8]) -> Bool {
+  chart_file.decode(bytes) returns held and any mark in held.chart.marks { mark.is_private }
 }
 
 spec fn has_saved_and_told(files: [cli.File]) -> Bool {

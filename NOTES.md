@@ -1,10 +1,9 @@
 # Notes
 
 ## Open questions about the spec
-- **May `--out` replace a boat's file that isn't an input?** We assume so, and apply rule 7 only to
-  the inputs. So `-o *.wpt`, with the output's name forgotten, replaces the first boat's file without
-  warning, and its private marks are gone. We could refuse to replace a file that has private marks,
-  or any file unless an option says so.
+- **Should `--replace` spare a damaged file that once had private marks?** We assume not, since any
+  damaged file may be replaced. But one wrong byte makes a file damaged, and its private marks could
+  often still be rescued. We could refuse a damaged file that begins like a plotter's.
 
 ## Rules that must always hold
 1. No mark ends up farther than my tolerance from where its boat put it, however many marks merge,
@@ -15,7 +14,8 @@
 5. The plotter can load the file: it's within the plotter's limits, and no two marks, or two routes,
    have the same name.
 6. Nothing is left out for lack of room without my being told, or while there's still room for it.
-7. The boats' own files are never changed, and I never get half a file.
+7. No file of mine is replaced unless I said `--replace`. An input never is, and nor is a plotter's
+   file with a private mark. I never get half a file.
 
 ## Other rules
 Privacy
@@ -49,6 +49,10 @@ Room
 - The rest goes to harbor approaches, anchorages, fishing grounds and then turning points. Within a
   kind, a place that more files have comes first, and then the order given.
 - The file has its marks in the order that they got room, with new ids.
+
+Saving
+- A file that mustn't be replaced is refused after the inputs are read, and before they're merged.
+- A link to nothing needs no `--replace`. The file is made where it leads.
 - The report is printed after the file is saved. If it can't be printed, the exit code isn't 0, but
   the new file stays.
 

@@ -36,8 +36,12 @@ Routes:
 
 - `-p` or `--plotter` is `old` or `new`. The inputs may be from either.
 - `-t` or `--tolerance` is the farthest that a mark may move, in whole meters.
-- `-o` or `--out` is the file to write. It's replaced if it exists. It can't be one of the inputs,
-  or the file or pipe that the report is sent to.
+- `-o` or `--out` is the file to write. It can't be one of the inputs, or the file or pipe that the
+  report is sent to. If it's an ordinary file that already exists, by any name or link, the run is
+  refused. `/dev/null` is fine.
+- `--replace` lets that file be replaced, unless it's a plotter's file with a private mark, or can't
+  be read to find out. **A boat's file that has no private marks and isn't an input is replaced like
+  any other.** So is a damaged file, whatever it once held.
 - `--details` also lists what each kept mark and route is now called, and how far each mark moved.
 
 Put the most trusted file first, since the first mark of a place gives it its position and name.
@@ -52,7 +56,7 @@ those too if they would give the place away.
 |-|-|
 | 0 | The file was written, even if some things were left out. |
 | 1 | Nothing was written: the hazards don't fit, or the plotter's units can't meet the tolerance. |
-| 2 | Nothing was written: an option is wrong, or an input is missing or damaged. |
+| 2 | Nothing was written: an option is wrong, an input is missing or damaged, or `--out` mustn't be replaced. |
 | 3 | The file or the report couldn't be written. |
 
 ## How sure it is
@@ -77,6 +81,9 @@ saved. src/promises.stet states the main rules, and the top of src/main.stet tie
   that was left out. A combine that exits with 0 has saved its file and printed those tables.
 - Nothing else is saved, and only `--out` is written, after each input was found to be another file.
   It's never the file or pipe that the report goes to.
+- The save either takes a name that's free, or comes after a look at what's there. If that's an
+  ordinary file, you said `--replace`, and it wasn't a plotter's file with a private mark. A file that
+  another program puts there between that look and the end of the save isn't noticed.
 
 The proofs are about runs that don't panic. They take the library's word for the command line, the
 files' bytes and whether two paths are one file, and they use these parts, which are **only tested:**
@@ -93,6 +100,7 @@ files' bytes and whether two paths are one file, and they use these parts, which
 - The report's summary, its count of private marks, the words of its reasons, and `--details`.
 - That nothing printed depends on a private mark's name or position.
 - That a link to an input is refused, and that a crash leaves the old output or the new one.
+- That `--replace` does replace the files that it may.
 - That a valid command line and valid files are accepted.
 - The `show` command, the error messages and the other exit codes.
 

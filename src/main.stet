@@ -13,24 +13,13 @@ import ./pool { Pool }
 import ./promises { has_only_shared_marks, has_only_whole_routes, keeps_marks }
 import ./report
 
-// The only thing that's ever written is what the command line asked for, where it asked for it.
+// Both ways of saving keep the same promises.
+claim before io.save_new(path, bytes, _) {
+  was_asked_for(path, bytes) and is_no_input(path) and is_apart_from_report(path)
+}
+
 claim before io.save(path, bytes, _) {
-  any cli.read<Command>(_, _, _, _, _) returned :combine(files, options) {
-    path == options.out.path() and is_combination(bytes, files, options)
-  }
-}
-
-// An input is never replaced.
-claim before io.save(path, _, _) {
-  any cli.read<Command>(_, _, _, _, _) returned :combine(files, _) {
-    every file in files { io.is_same_file(file.path(), path) returned false }
-  }
-}
-
-// The file is never saved where the report goes, unless that's a device such as /dev/null.
-claim before io.save(path, _, _) {
-  io.is_same_file(path, standard_output()) returned false
-    or any io.stat(checked) returned some(found) { checked == path and found.kind is :char_device }
+  was_asked_for(path, bytes) and is_no_input(path) and is_apart_from_report(path)
 }
 
 // A file is only replaced if the command line said --replace, and never if it has a private mark.
@@ -40,7 +29,7 @@ claim before io.save(path, _, _) {
   }
 }
 
-claim never uses files except [files.read, io.save]
+claim never uses files except [files.read, io.save_new, io.save]
 
 // Combines boats' waypoint and route files into one that fits a chosen plotter.
 type Command =
@@ -65,6 +54,26 @@ Options is cli.Cli {
 
 // The ways that a run can fail. Each one holds the message for the user.
 type Failure = cannot_fit(Text) | bad_input(Text) | write_failed(Text)
+
+// The only thing that's ever written is what the command line asked for, where it asked for it.
+spec fn was_asked_for(path: Path, bytes: [u8]) -> Bool {
+  any cli.read<Command>(_, _, _, _, _) returned :combine(files, options) {
+    path == options.out.path() and is_combination(bytes, files, options)
+  }
+}
+
+// An input is never replaced.
+spec fn is_no_input(path: Path) -> Bool {
+  any cli.read<Command>(_, _, _, _, _) returned :combine(files, _) {
+    every file in files { io.is_same_file(file.path(), path) returned false }
+  }
+}
+
+// The file is never saved where the report goes, unless that's a device such as /dev/null.
+spec fn is_apart_from_report(path: Path) -> Bool {
+  io.is_same_file(path, standard_output()) returned false
+    or any io.stat(checked) returned some(found) { checked == path and found.kind is :char_device }
+}
 
 // The bytes hold exactly the chart that `combine` made from these files, with these options, and
 // that chart keeps the promises.
@@ -109,11 +118,12 @@ spec fn holds_private_mark(bytes: [u8]) -> Bool {
 }
 
 spec fn has_saved_and_told(files: [cli.File]) -> Bool {
-  io.save returned _ and any combine(pool, _, limits, _) returned combined {
-    any print(text) returned _ {
-      text == report.left_out(pool, combined, names_of(files), limits)
+  (io.save_new returned _ or io.save returned _)
+    and any combine(pool, _, limits, _) returned combined {
+      any print(text) returned _ {
+        text == report.left_out(pool, combined, names_of(files), limits)
+      }
     }
-  }
 }
 
 fn read_chart_file(file: cli.File) -> ChartFile fails Failure {
@@ -157,6 +167,39 @@ fn refuse_to_overwrite(file: cli.File, out: cli.File) fails Failure {
   }
 }
 
+// A boat's file can't always be told from an earlier result, so any file needs --replace.
+fn refuse_protected_file(options: Options) fails Failure {
+  out = options.out
+  found = io.stat(out.path()) catch e { fail Failure.write_failed("{e}") }
+  if found?.kind != :file { return }
+  if not options.replace {
+    fail Failure.bad_input("\"{out.text()}\" already exists. Give --replace to replace it")
+  }
+
+  bytes = io.read(out.path(), chart_file.max_file_size) catch e {
+    if e.reason is :too_large { return }  // So it's no plotter's.
+    fail Failure.bad_input("can't tell whether --out has private marks: {e}")
+  }
+
+  held = chart_file.decode(bytes) catch _ { return }
+  if held.chart.marks.any(mark => mark.is_private) {
+    fail Failure.bad_input("\"{out.text()}\" has private marks, so it's never replaced")
+  }
+}
+
+// Returns false if the name is taken, even by a file that arrives during the save.
+fn save_if_free(path: Path, bytes: [u8]) -> Bool fails io.Error {
+  if io.exists(path) { return false }
+  io.save_new(path, bytes) catch io.Error { reason: :exists, .. } { return false }
+  true
+}
+
+fn save_output(options: Options, bytes: [u8]) fails Failure | io.Error {
+  if save_if_free(options.out.path(), bytes) { return }
+  refuse_protected_file(options)  // It may have arrived or changed since the run began.
+  io.save(options.out.path(), bytes)
+}
+
 fn read_pool(files: [cli.File], out: cli.File) -> Pool fails Failure {
   claim if succeeds { were_read(result.charts, files) }
   claim if succeeds {
@@ -183,6 +226,7 @@ fn combine_files(files: [cli.File], options: Options) fails Failure {
 
   refuse_standard_output(options.out)
   pool = read_pool(files, options.out)
+  refuse_protected_file(options)
   plotter = options.plotter
   file_names = names_of(files)
   combined = combine(pool, plotter, limits_of(plotter), Int(options.tolerance) * 1000) catch e {
@@ -192,7 +236,7 @@ fn combine_files(files: [cli.File], options: Options) fails Failure {
     })
   }
 
-  io.save(options.out.path(), chart_file.encode(combined.chart, plotter)) catch e {
+  save_output(options, chart_file.encode(combined.chart, plotter)) catch io.Error(e) {
     fail Failure.write_failed("{e}")
   }
 

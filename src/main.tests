@@ -1,6 +1,8 @@
 // These tests run the real main on a simulated machine.
+import file_details
+import sim
 import server/scenarios {
-  CommandResult, check_all_or_nothing, check_concurrent, read_file_bytes, run_command,
+  CommandResult, check_all_or_nothing, check_concurrent, main_host, read_file_bytes, run_command,
   start_command, write_file,
 }
 import ./chart { Chart, Kind, Mark, Route }
@@ -139,7 +141,8 @@ test "the report says what became of each mark and route" with scenarios {
   with_tool(() => {
     command = "combine havbris terna -p old -t 25 -o out"
     expect run_command(command) == CommandResult { stdout: report }
-    expect run_command("{command} --details") == CommandResult { stdout: report + details }
+    expect run_command("{command} --details --replace")
+      == CommandResult { stdout: report + details }
   })
 }
 
@@ -173,7 +176,7 @@ test "the report lists all that a full plotter leaves out" with scenarios {
   with_tool(() => {
     write_chart("full", Chart { marks, routes }, :new)
     expect run_command("combine full -p old -t 25 -o out") == CommandResult { stdout: expected }
-    expect run_command("combine full -p old -t 25 -o out --details").stdout
+    expect run_command("combine full -p old -t 25 -o out --details --replace").stdout
       .ends_with("Tur 1 igjen   -> TUR 1\n")
   })
 }
@@ -215,8 +218,7 @@ test "nothing that a run prints or saves depends on a private mark's name or pos
 ) with scenarios {
   one = secrets.map(((secret, _, _)) => secret)
   other = secrets.map(((secret, disguise, offset)) => Secret { ..secret, disguise, offset })
-  command =
-    "combine own terna -p {plotter.name} -t {if is_refused { 0 } else { 25 }} -o out --details"
+  command = "combine own terna -p {plotter.name} -t {if is_refused { 0 } else { 25 }} -o out --details --replace"
   with_tool(() => {
     write_chart("own", havbris_with(one), :new)
     first = (run_command(command), read_file_bytes("out"))
@@ -247,7 +249,7 @@ fn havbris_with(secrets: [Secret]) -> Chart {
 test "an input is never replaced" with scenarios {
   with_tool(() => {
     before = read_file_bytes("havbris")
-    expect run_command("combine terna havbris -p old -t 25 -o ./havbris")
+    expect run_command("combine terna havbris -p old -t 25 -o ./havbris{each("", " --replace")}")
       == failure(2, `--out would replace the input "havbris"`)
     expect read_file_bytes("havbris") == before
   })
@@ -262,6 +264,77 @@ test "a boat's file isn't replaced when the output's name is forgotten" with sce
   })
 }
 
+test "a plotter's file is replaced only with --replace, and never if it has a private mark" (
+  are_private: List<Bool>,
+  plotter: Plotter,
+  replace: Bool,
+) with scenarios {
+  marks = are_private.map(is_private => Mark { ..mark("HEMMELIG", :ground, 0), is_private })
+  with_tool(() => {
+    write_chart("out", Chart { marks, routes: [] }, plotter)
+    before = read_file_bytes("out")
+    option = if replace { " --replace" } else { "" }
+    fresh = run_command("combine terna -p old -t 25 -o fresh{option}")
+    outcome = (run_command("combine terna -p old -t 25 -o out{option}"), read_file_bytes("out"))
+    expect fresh.exit_code == 0
+    expect outcome
+      == if not replace {
+        (failure(2, `"out" already exists. Give --replace to replace it`), before)
+      } else if are_private.has(true) {
+        (failure(2, `"out" has private marks, so it's never replaced`), before)
+      } else {
+        (fresh, read_file_bytes("fresh"))
+      }
+  })
+}
+
+test "a file that's damaged, or is no plotter's, is replaced with --replace and not without"
+    with scenarios {
+  with_tool(() => {
+    whole = read_file_bytes("havbris") else panic("it was written")
+    size = each(0, 3, whole.size - 1, whole.size + 1, chart_file.max_file_size + 1)
+    var before = copy whole.first_items(size)
+    before.grow_to(size, 0)
+    write_file("out", before)
+
+    // This refusal comes first, even where the tolerance can't be met.
+    expect run_command("combine havbris -p old -t {each(0, 25)} -o out")
+      == failure(2, `"out" already exists. Give --replace to replace it`)
+    expect read_file_bytes("out") == before
+    expect run_command("combine terna -p old -t 25 -o out --replace").exit_code == 0
+    expect run_command("show out").stdout.starts_with("A file for the old plotter, with 3 marks")
+  })
+}
+
+test "a file that can be written but not read isn't replaced" with scenarios {
+  with_tool(() => {
+    before = read_file_bytes("terna")
+    main_host().edit_disk(disk => with Fs, Disk, FileInfo, FileControl = edit disk {
+      file_details.chmod("terna", 0o200)
+    })
+
+    expect run_command("combine havbris -p old -t 25 -o terna --replace")
+      == failure(2, `can't tell whether --out has private marks: "terna": access is denied`)
+    expect read_file_bytes("terna") == before
+  })
+}
+
+test "a boat's file that arrives during a run isn't replaced" with scenarios {
+  with_tool(() => {
+    boat = read_file_bytes("havbris") else panic("it was written")
+    command = "combine terna -p old -t 25 -o out{each("", " --replace")}"
+    operation = each(1..=40)
+    (run, arrival) = sim.pause_at_file_operation(
+      operation,
+      1m,
+      () => run_command(command),
+      _ => write_file("out", boat),
+    )
+    if operation == 40 { expect arrival is none }  // So no operation was left out.
+    if arrival is none { expect run.exit_code == 0 } else { expect read_file_bytes("out") == boat }
+  })
+}
+
 test "a run that can't keep the rules leaves the output alone" with scenarios {
   with_tool(() => {
     write_file("out", "as it was")
@@ -270,15 +343,15 @@ test "a run that can't keep the rules leaves the output alone" with scenarios {
       Chart { marks: List.filled_by(501, n => mark("V", :wreck, n * 10)), routes: [] },
       :new,
     )
-    expect run_command("combine wrecks -p old -t 10 -o out") == failure(
+    expect run_command("combine wrecks -p old -t 10 -o out --replace") == failure(
       1,
       "there are 501 hazards after merging, and the old plotter holds 500 marks. Combine fewer files, or raise the tolerance",
     )
-    expect run_command("combine terna havbris -p old -t 0 -o out") == failure(
+    expect run_command("combine terna havbris -p old -t 0 -o out --replace") == failure(
       1,
       `the old plotter can't store "Innseiling Røst" from "havbris" without moving it 0.1 m. A tolerance of 2 m is always enough`,
     )
-    expect run_command("combine terna x -p old -t 9 -o out")
+    expect run_command("combine terna x -p old -t 9 -o out --replace")
       == failure(2, `"x": no such file or folder`)
     expect read_file_bytes("out") == copy "as it was".bytes
   })
@@ -302,14 +375,16 @@ test "an output that can't be written has its own exit code" with scenarios {
 
 test "whatever fails, the output is the old file or the new one" with scenarios {
   with_tool(() => {
-    write_chart("out", terna(), :old)
-    check_all_or_nothing("combine havbris terna -p old -t 25 -o out", reads: ["show out"])
+    if each(true, false) { write_chart("out", terna(), :old) }
+    check_all_or_nothing("combine havbris terna -p old -t 25 -o out --replace", reads: ["show out"])
   })
 }
 
 table Concurrent | arguments: Str {
   for_old        | "combine havbris terna -p old -t 25 -o out"
   for_new        | "combine terna -p new -t 25 -o out"
+  replace_old    | "combine havbris terna -p old -t 25 -o out --replace"
+  replace_new    | "combine terna -p new -t 25 -o out --replace"
   show           | "show out"
 }
 

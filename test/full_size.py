@@ -144,8 +144,8 @@ def check_routes_listed(boats, marks, routes, revision, became, sections):
 
 def check(boats, plotter, revision):
     command = [os.environ["PROGRAM"], "combine", *boats, "-p", plotter, "-t", str(TOLERANCE), "--details"]
-    report = subprocess.run(command + ["-o", "out"], check=True, stdout=subprocess.PIPE).stdout.decode()
-    marks, routes = read("out", revision)
+    report = subprocess.run(command + ["-o", plotter], check=True, stdout=subprocess.PIPE).stdout.decode()
+    marks, routes = read(plotter, revision)
     assert len(marks) == revision.marks and routes
     assert len({mark.name.casefold() for mark in marks}) == len(marks)
     assert len({route.name.casefold() for route in routes}) == len(routes)
@@ -190,6 +190,6 @@ check(fleet, "new", NEW)
 # Each of these marks is close to the next, in a chain that's 200 km long, and they share one name.
 chain = [Mark("Garn", GROUND, 70 + index * 0.00009, 20) for index in range(NEW.marks)]
 write("chain", NEW, chain, [])
-subprocess.run([os.environ["PROGRAM"], *"combine chain -p new -t 25 -o out".split()], check=True)
-kept, _ = read("out", NEW)
+subprocess.run([os.environ["PROGRAM"], *"combine chain -p new -t 25 -o new --replace".split()], check=True)
+kept, _ = read("new", NEW)
 assert all(is_close(mark, kept[index // 3]) for index, mark in enumerate(chain))

@@ -1,5 +1,5 @@
 #!/bin/sh
-# Tries what the simulated machine's tests don't: links to an input, and where the report goes.
+# Tries what the simulated machine's tests don't: links, devices, and where the report goes.
 set -eu
 
 examples=$(dirname "$0")/../examples
@@ -21,6 +21,34 @@ expect_refusal havbris.wpt hard
 expect_refusal havbris.wpt here/havbris.wpt
 expect_refusal soft havbris.wpt
 
+# A file that's no input is protected by any name too.
+for out in havbris.wpt soft hard here/havbris.wpt /dev/fd/3; do
+  code=0
+  "$PROGRAM" combine terna.wpt -p old -t 25 -o "$out" > printed 2>&1 3>> havbris.wpt || code=$?
+  test "$code" = 2
+  echo "plotmerge: \"$out\" already exists. Give --replace to replace it" | diff - printed
+
+  code=0
+  "$PROGRAM" combine terna.wpt -p old -t 25 -o "$out" --replace > printed 2>&1 3>> havbris.wpt || code=$?
+  test "$code" = 2
+  echo "plotmerge: \"$out\" has private marks, so it's never replaced" | diff - printed
+  cmp havbris.wpt "$examples/havbris.wpt"
+done
+
+# A link to nothing needs no option. It's the file at its end that's made, and then replaced.
+ln -s target ahead
+"$PROGRAM" combine havbris.wpt -p old -t 25 -o ahead > report
+"$PROGRAM" combine terna.wpt -p old -t 25 -o ahead --replace > report
+"$PROGRAM" combine terna.wpt -p old -t 25 -o /dev/fd/3 --replace > report 3> direct
+test -L ahead
+cmp target direct
+
+for out in . havbris.wpt/below; do
+  code=0
+  "$PROGRAM" combine terna.wpt -p old -t 25 -o "$out" 2> error || code=$?
+  test "$code" = 3
+done
+
 # If nobody could be told what was left out, the exit code says so. The file is still whole.
 code=0
 "$PROGRAM" combine havbris.wpt -p old -t 25 -o untold >&- 2> error || code=$?
@@ -37,9 +65,11 @@ expect_clash() {
 }
 
 for out in both here/both /dev/stdout /dev/fd/1; do
-  code=0
-  "$PROGRAM" combine havbris.wpt -p old -t 25 -o "$out" > both 2> error || code=$?
-  expect_clash "$code"
+  for option in "" --replace; do
+    code=0
+    "$PROGRAM" combine havbris.wpt -p old -t 25 -o "$out" $option > both 2> error || code=$?
+    expect_clash "$code"
+  done
 done
 
 {
@@ -51,3 +81,4 @@ expect_clash "$(cat code)"
 
 # Both may be thrown away, to see only whether the files can be combined.
 "$PROGRAM" combine havbris.wpt -p old -t 25 -o /dev/null > /dev/null
+"$PROGRAM" combine havbris.wpt -p old -t 25 -o /dev/null > report

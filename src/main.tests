@@ -201,6 +201,27 @@ test "two boats with the same route share it once" with scenarios {
   })
 }
 
+test "a route to a private mark is listed by its number among its own file's routes"
+    with scenarios {
+  chart = Chart {
+    marks: [mark("Reine", :approach, 0), private_mark("Sildeskallen", :ground, 500)],
+    routes: [route("Til Sildeskallen", [0, 1]), route("Ved kai", [0]), route("Hjem", [1, 0])],
+  }
+
+  expected = """
+    Routes left out:
+      own      Ved kai  it has fewer than two places after merging
+      havbris  route 2  it uses a private mark
+      own      route 1  it uses a private mark
+      own      route 3  it uses a private mark
+
+    """
+  with_tool(() => {
+    write_chart("own", chart, :new)
+    expect run_command("combine havbris own -p old -t 25 -o out").stdout.contains(expected)
+  })
+}
+
 // A private mark may have a shared mark's name, be at the same place, or be too exact to store.
 table Disguise | title: Str {
   own_name     | "Hemmelig"

@@ -267,6 +267,42 @@ fn havbris_with(secrets: [Secret]) -> Chart {
   }
 }
 
+// A name could show as itself, in a column's width, or in the number that another route is given.
+table RouteName | title: Str {
+  blank         | ""
+  shared        | "Tur"
+  other_boats   | "RUNDE"
+  telling       | "Til Bestefars plass ved Røst"
+}
+
+// Each stop is one of havbris's marks.
+type Stop = Int where 0 <= it <= 3
+
+test "nothing that a run prints or saves depends on the name of a route with a private mark" (
+  trips: List<(List<Stop>, RouteName, RouteName)>,
+  plotter: Plotter,
+  is_refused: Bool,
+) with scenarios {
+  marks = havbris().marks
+  var one = List<Route>(), other = List<Route>()
+  for (stops, name, other_name) in trips {
+    trip = route(name.title, stops.map(stop => Size(stop)))
+    is_secret = stops.any(stop => marks[stop].is_private)
+    one.push(trip)
+    other.push(if is_secret { Route { ..trip, name: other_name.title } } else { trip })
+  }
+
+  tolerance = if is_refused { 0 } else { 25 }
+  command = "combine own terna -p {plotter.name} -t {tolerance} -o out --details --replace"
+  with_tool(() => {
+    write_chart("own", Chart { marks, routes: one }, :new)
+    first = (run_command(command), read_file_bytes("out"))
+    write_chart("own", Chart { marks, routes: other }, :new)
+    expect (run_command(command), read_file_bytes("out")) == first
+    expect first.0.exit_code == if is_refused { 1 } else { 0 }
+  })
+}
+
 test "an input is never replaced" with scenarios {
   with_tool(() => {
     before = read_file_bytes("havbris")

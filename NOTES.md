@@ -10,7 +10,8 @@
    and counting the rounding to the plotter's units. It never becomes another kind of mark.
 2. No hazard is dropped to make room. If the hazards don't fit, I get no file.
 3. A route in the file takes me through all of its places, in the same order. It's whole or absent.
-4. My private marks never enter the file, and nor do their names or positions.
+4. My private marks never enter the file, and nor do their names or positions. Nothing that `combine`
+   prints or writes depends on the name of a route that uses one.
 5. The plotter can load the file: it's within the plotter's limits, and no two marks, or two routes,
    have the same name.
 6. Nothing is left out for lack of room without my being told, or while there's still room for it.
@@ -39,7 +40,8 @@ Routes
   that is left out and listed.
 - Routes with the same places in the same order become one, with the first one's name. A route's
   reverse is another route.
-- A route that uses a private mark is left out and listed by its name. Its other marks are shared.
+- A route that uses a private mark is left out, and listed by its number, as `route 2`. That counts
+  all of its own file's routes from 1, in the order that `show` lists them. Its other marks are shared.
 - A route with too many stops for the plotter is left out and listed, and isn't split.
 
 Room

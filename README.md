@@ -13,7 +13,7 @@ Merged 10 marks into 7 places. The farthest move is 14.8 m.
 Wrote 7 marks and 2 routes for the old plotter, which holds 500 and 20.
 
 Routes left out:
-  examples/havbris.wpt  Ut på feltet  it uses a private mark
+  examples/havbris.wpt  route 2  it uses a private mark
 
 Withheld as private:
   examples/havbris.wpt  1 mark, including 0 hazards
@@ -50,7 +50,8 @@ combined again can have its marks moved again.
 
 **"Private" covers only the flagged mark and the names of the routes that use it.** The same spot is
 still shared if any file has it unflagged, and so are the turns on the way to it, however near. Flag
-those too if they would give the place away.
+those too if they would give the place away. The report lists such a route by its number: `route 2`
+is the second that `show` lists for that file.
 
 | Exit code | Meaning |
 |-|-|
@@ -78,7 +79,8 @@ saved. src/promises.stet states the main rules, and the top of src/main.stet tie
 - Merging and fitting refuse only if the plotter's units can't store a mark within the tolerance,
   or the hazards don't fit after merging.
 - The report's tables have a row, with the file and the name, for each shared mark and each route
-  that was left out. A combine that exits with 0 has saved its file and printed those tables.
+  that was left out. A route that uses a private mark has its number there, and not its name. A
+  combine that exits with 0 has saved its file and printed those tables.
 - Nothing else is saved, and only `--out` is written, after each input was found to be another file.
   It's never the file or pipe that the report goes to.
 - The save either takes a name that's free, or comes after a look at what's there. If that's an
@@ -98,7 +100,8 @@ files' bytes and whether two paths are one file, and they use these parts, which
 - That other marks which could merge do, and which marks get the room that hazards and routes leave.
 - Which of the names that clash gets a number.
 - The report's summary, its count of private marks, the words of its reasons, and `--details`.
-- That nothing printed depends on a private mark's name or position.
+- That nothing printed depends on a private mark's name or position, or on the name of a route that
+  uses one.
 - That a link to an input is refused, and that a crash leaves the old output or the new one.
 - That `--replace` does replace the files that it may.
 - That a valid command line and valid files are accepted.

@@ -117,7 +117,7 @@ test "the report says what became of each mark and route" with scenarios {
     Wrote 4 marks and 2 routes for the old plotter, which holds 500 and 20.
 
     Routes left out:
-      havbris  Ut på feltet  it uses a private mark
+      havbris  route 2  it uses a private mark
 
     Withheld as private:
       havbris  1 mark, including 0 hazards
@@ -275,11 +275,13 @@ table RouteName | title: Str {
   telling       | "Til Bestefars plass ved Røst"
 }
 
-// Each stop is one of havbris's marks.
+// Each stop is one of havbris's marks, and there are no more stops or routes than a file can hold.
 type Stop = Int where 0 <= it <= 3
+type Stops = List<Stop> where it.size <= 200
+type Trips = List<(Stops, RouteName, RouteName)> where it.size <= 500
 
 test "nothing that a run prints or saves depends on the name of a route with a private mark" (
-  trips: List<(List<Stop>, RouteName, RouteName)>,
+  trips: Trips,
   plotter: Plotter,
   is_refused: Bool,
 ) with scenarios {
@@ -321,8 +323,11 @@ test "a boat's file isn't replaced when the output's name is forgotten" with sce
   })
 }
 
+// Either plotter's file can hold this many marks.
+type Flags = List<Bool> where it.size <= 500
+
 test "a plotter's file is replaced only with --replace, and never if it has a private mark" (
-  are_private: List<Bool>,
+  are_private: Flags,
   plotter: Plotter,
   replace: Bool,
 ) with scenarios {

@@ -6,8 +6,9 @@ import ./chart { Chart, Mark, Route }
 pub data PooledMark { file: Size, mark: Mark }
 pub data PooledRoute { file: Size, route: Route }
 
-// What a file held back. Of its private marks, only their number is kept.
-pub data Withheld { marks: Size, hazards: Size, route_names: List<Text> }
+// What a file held back. It has no names, which could give a place away: private marks are only
+// counted, and `routes` are indexes into that file's own routes.
+pub data Withheld { marks: Size, hazards: Size, routes: List<Size> }
 
 // The routes' stops are indexes into `marks`. `charts` has what each file held, private marks and
 // all, so that claims can speak of it. Code can't read it, and it takes no memory.
@@ -70,10 +71,12 @@ pub spec fn is_copy(copied: Route, pooled: [PooledMark], original: Route, marks:
 pub spec fn is_withheld_from(withheld: Withheld, chart: Chart) -> Bool {
   withheld.marks == chart.marks.count(mark => mark.is_private)
     and withheld.hazards == chart.marks.count(mark => mark.is_private and mark.kind.is_hazard)
-    and withheld.route_names
-      == chart.routes
-        .filter(route => uses_private_mark(route, chart.marks))
-        .map(route => route.name)
+    and withheld.routes == private_routes(chart)
+}
+
+spec fn private_routes(chart: Chart) -> [Int] {
+  range_list(0, chart.routes.size)
+    .filter(index => uses_private_mark(chart.routes[index], chart.marks))
 }
 
 pub fn Pool.new() -> Pool { Pool {} }
@@ -94,11 +97,11 @@ pub fn Pool.add(edit self, chart: Chart) {
 
   file = @withheld.size
   pool_index = add_shared_marks(edit @marks, chart.marks, file)
-  route_names = add_shared_routes(edit @routes, chart, file, pool_index)
+  routes = add_shared_routes(edit @routes, chart, file, pool_index)
   @withheld.push(Withheld {
     marks: chart.marks.count(mark => mark.is_private),
     hazards: chart.marks.count(mark => mark.is_private and mark.kind.is_hazard),
-    route_names,
+    routes,
   })
 
   @charts = proof_only(@charts + [chart])
@@ -126,15 +129,14 @@ fn add_shared_marks(edit pooled: List<PooledMark>, marks: [Mark], file: Size) ->
   indexes
 }
 
-// Returns the names of the routes that it withholds.
+// Returns the indexes of the routes that it withholds.
 fn add_shared_routes(
   edit pooled: List<PooledRoute>,
   chart: Chart,
   file: Size,
   pool_index: [Size?],
-) -> List<Text> {
-  claim result
-    == chart.routes.filter(route => uses_private_mark(route, chart.marks)).map(route => route.name)
+) -> List<Size> {
+  claim result == private_routes(chart)
   claim pooled.starts_with(old pooled)
   claim every added in pooled[(old pooled).size..] {
     added.file == file
@@ -147,10 +149,10 @@ fn add_shared_routes(
     }
   }
 
-  var withheld = List<Text>()
-  for route in chart.routes {
+  var withheld = List<Size>()
+  for index, route in chart.routes {
     if route.stops.any(stop => chart.marks[stop].is_private) {
-      withheld.push(route.name)
+      withheld.push(index)
       continue
     }
 

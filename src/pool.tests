@@ -16,7 +16,7 @@ test "private marks and their routes are withheld, and other routes keep their m
   expect pool.marks.map(pooled => "{pooled.file}{pooled.mark.name}") == ["0a", "1c", "1e"]
   expect pool.routes == [PooledRoute { file: 1, route: route("open", [2, 1, 2]) }]
   expect pool.withheld == [
-    Withheld { marks: 0, hazards: 0, route_names: [] },
-    Withheld { marks: 2, hazards: 1, route_names: ["secret"] },
+    Withheld { marks: 0, hazards: 0, routes: [] },
+    Withheld { marks: 2, hazards: 1, routes: [0] },
   ]
 }

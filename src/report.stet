@@ -49,7 +49,7 @@ pub fn summary(pool: Pool, combined: Combined, plotter: Plotter) -> Text {
 }
 
 // Lists everything that the boats' files have and the combined file doesn't. It may be passed round
-// with that file, so private marks are only counted.
+// with that file, so private marks are only counted, and their routes only numbered.
 pub fn left_out(pool: Pool, combined: Combined, file_names: [Text], limits: Limits) -> Text {
   claim result
     == section("Marks left out for lack of room", mark_rows(pool, combined, file_names))
@@ -120,19 +120,19 @@ fn route_rows(
 
 fn private_route_rows(pool: Pool, file_names: [Text]) -> List<List<Text>> {
   // Each route that was withheld has a row, and no other does.
-  claim result.size == pool.withheld.sum(withheld => withheld.route_names.size)
+  claim result.size == pool.withheld.sum(withheld => withheld.routes.size)
   claim every file, withheld in pool.withheld {
-    every name in withheld.route_names {
+    every index in withheld.routes {
       any row in result {
-        row.size == 3 and file_names.get(file) == row[0] and row[1] == name
+        row.size == 3 and file_names.get(file) == row[0] and row[1] == "route {index + 1}"
       }
     }
   }
 
   var rows = List<List<Text>>()
   for file, withheld in pool.withheld {
-    for name in withheld.route_names {
-      rows.push([file_names[file], name, "it uses a private mark"])
+    for index in withheld.routes {
+      rows.push([file_names[file], "route {index + 1}", "it uses a private mark"])
     }
   }
 

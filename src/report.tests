@@ -114,11 +114,12 @@ test "the report tells the truth about each mark and route, exactly once" (
       new_names.push(row[3].strip_prefix("-> ").map(name => copy name))
     }
 
-    for own in chart.routes {
-      row = cross_off(edit rows, file_names[file], own.name)
+    for index, own in chart.routes {
       if own.stops.any(stop => chart.marks[stop].is_private) {
+        row = cross_off(edit rows, file_names[file], "route {index + 1}")
         expect row[0] == "Routes left out:" and row[3] == "it uses a private mark"
       } else {
+        row = cross_off(edit rows, file_names[file], own.name)
         check_route(row, own.stops.map(stop => new_names[stop]), combined.chart, limits)
       }
     }

@@ -115,9 +115,9 @@ def check_routes_listed(boats, marks, routes, revision, became, sections):
     left_out, kept, withheld = [], [], []
     taken, written = {mark for mark in marks if mark.kind <= ROCK}, {}
     for path, (own_marks, own_routes) in boats.items():
-        for own in own_routes:
+        for number, own in enumerate(own_routes, 1):
             if any(own_marks[stop].is_private for stop in own.stops):
-                withheld.append([path, own.name, "it uses a private mark"])
+                withheld.append([path, f"route {number}", "it uses a private mark"])
                 continue
             # The marks of one boat are far apart here, so each that's left out is a place of its own.
             visits = [became.get((path, stop), stop) for stop in own.stops]
@@ -150,7 +150,8 @@ def check(boats, plotter, revision):
     assert len({mark.name.casefold() for mark in marks}) == len(marks)
     assert len({route.name.casefold() for route in routes}) == len(routes)
     assert not any(mark.is_private or mark.name.startswith("HEMM") for mark in marks)
-    assert "HEMM" not in report and not any(route.name.startswith("PRIV") for route in routes)
+    assert "HEMM" not in report and "PRIV" not in report
+    assert not any(route.name.startswith("PRIV") for route in routes)
 
     bands = defaultdict(list)
     for mark in marks:

@@ -10,6 +10,13 @@ test "the old plotter gets capitals that it has" {
   expect wreck_name("Вардё ⚓", :old) == ""
 }
 
+test "a stroke or a separate accent doesn't break a name in two" {
+  expect wreck_name("Pawła", :old) == "PAWLA"
+  expect wreck_name("Čuâǥǥas", :old) == "CUAGGAS"
+  expect wreck_name("Skjæ\u{308}r", :old) == "SKJÆR"
+  expect wreck_name("aŁłǤǥa", :old) == "ALLGGA"
+}
+
 test "the new plotter keeps a name, apart from what can't be seen" {
   expect wreck_name("Vrak ved Čáhcesuolu", :new) == "Vrak ved Čáhcesuolu"
   expect wreck_name(" a\u{200b}b\n\u{1b} c ", :new) == "ab c"

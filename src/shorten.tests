@@ -17,6 +17,21 @@ test "a stroke or a separate accent doesn't break a name in two" {
   expect wreck_name("aŁłǤǥa", :old) == "ALLGGA"
 }
 
+test "a letter under any accent is still one letter of its word" {
+  letter = each("abcdefghijklmnopqrstuvwxyzæøåäöđðŋŧþłǥAJÆÅŁǤ".char_list())
+  plain = words_of("x{letter}x", :old)
+  for range in (unicode.category_ranges("M") else panic("that's a category")).chunks(2) {
+    for code in range[0]..=range[1] {
+      name = "x{letter}{Char.of(u32(code)) else panic("that's a character")}x"
+      words = words_of(name, :old)
+      expect words.map(word => word.char_count()) == [3]
+
+      // An accent that's joined may make another letter, as the ring does in Å.
+      if unicode.nfc(name) == name { expect words == plain }
+    }
+  }
+}
+
 test "the new plotter keeps a name, apart from what can't be seen" {
   expect wreck_name("Vrak ved Čáhcesuolu", :new) == "Vrak ved Čáhcesuolu"
   expect wreck_name(" a\u{200b}b\n\u{1b} c ", :new) == "ab c"

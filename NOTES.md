@@ -4,6 +4,8 @@
 - **Should `--replace` spare a damaged file that once had private marks?** We assume not, since any
   damaged file may be replaced. But one wrong byte makes a file damaged, and its private marks could
   often still be rescued. We could refuse a damaged file that begins like a plotter's.
+- **Should more letters get a stand-in on the old plotter?** We assume not, since all other spelling
+  stays. So Skolt Sámi's Ʒ and Ǯ, and letters such as Œ and Ħ, still become a space inside a name.
 
 ## Rules that must always hold
 1. No mark ends up farther than my tolerance from where its boat put it, however many marks merge,
@@ -60,7 +62,9 @@ Saving
 
 Names
 - The old plotter gets capitals, with ÆØÅ. Other letters lose their accents, Ä and Ö become Æ and Ø,
-  and what it can't show becomes a space. Neither plotter gets control or invisible characters.
+  Ł is L, Ǥ is G, and what it can't show becomes a space. But a separate accent (any combining mark)
+  that can't be joined to its letter is dropped.
+- Neither plotter gets control or invisible characters.
 - A name that's too long loses small words such as "ved", and has compass points cut to initials.
   Then it loses the word for its own kind, such as "Vrak", and then words are dropped or trimmed.
   Numbers go last, even inside a word, and go whole, from the end. Only a first number that's too

@@ -16,14 +16,18 @@ pub fn words_of(name: Str, plotter: Plotter) -> List<Text> {
   unicode.words(spelled).map(word => copy word)
 }
 
+// An accent is looked for both before and after the change to capitals, which can make a letter of
+// one (U+0345) or take one off its letter (ǰ).
 fn old_spelling(letter: Char) -> Text {
+  if is_accent(letter) { return "" }
+
   var spelled = ""
   for capital in unicode.upper("{letter}").chars {
     if old_byte(capital) is not none {
       spelled.push_char(capital)
     } else if stand_in(capital) is some(other) {
       spelled.add(other)
-    } else {
+    } else if not is_accent(capital) {
       unaccented = unicode.nfd("{capital}").char_list()[0]
       spelled.push_char(if old_byte(unaccented) is none { ' ' } else { unaccented })
     }
@@ -32,12 +36,18 @@ fn old_spelling(letter: Char) -> Text {
   spelled
 }
 
-// Swedish, Sámi and Icelandic letters for which dropping an accent won't do, and punctuation that
-// doesn't end a word.
+fn is_accent(letter: Char) -> Bool {
+  unicode.category(letter) is :nonspacing_mark | :spacing_mark | :enclosing_mark
+}
+
+// Swedish, Sámi, Icelandic and Polish letters for which dropping an accent won't do, and
+// punctuation that doesn't end a word.
 table stand_in(capital: Char) -> Str? {
   'Ä'         => "Æ"
   'Ö'         => "Ø"
   'Đ' or 'Ð'  => "D"
+  'Ǥ'         => "G"
+  'Ł'         => "L"
   'Ŋ'         => "N"
   'Ŧ' or 'Þ'  => "T"
   ','         => "."

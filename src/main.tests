@@ -1,4 +1,5 @@
 // These tests run the real main on a simulated machine.
+import codec
 import file_details
 import sim
 import server/scenarios {
@@ -455,4 +456,97 @@ test "two commands at once act as if one ran after the other" (
   second: Concurrent,
 ) with scenarios {
   with_tool(() => check_concurrent(first.arguments, second.arguments))
+}
+
+// For a file that's given byte for byte, and isn't made by `encode`.
+fn write_hex(name: Str, lines: [Text]) {
+  write_file(name, codec.from_hex(lines.join("")) else panic("that's hex"))
+}
+
+test "two boats are combined, and then one of them, and neither's file is changed" with scenarios {
+  both = """
+    Merged 5 marks into 5 places. The farthest move is 0.7 m.
+    Wrote 5 marks and 1 route for the old plotter, which holds 500 and 20.
+
+    Routes left out:
+      havbris.wpt  route 2  it uses a private mark
+
+    Withheld as private:
+      havbris.wpt  1 mark, including 0 hazards
+
+    """
+  one = """
+    Merged 2 marks into 2 places. The farthest move is 0.0 m.
+    Wrote 2 marks and 0 routes for the old plotter, which holds 500 and 20.
+
+    """
+  shared_marks = """
+    A file for the old plotter, with 2 marks and 0 routes.
+
+    Marks:
+      HEFT 1  snagged gear  67°59.999'N 013°18.000'E
+      FLUA    rock          67°57.056'N 013°12.064'E
+
+    """
+  own_marks = """
+    A file for the new plotter, with 4 marks and 2 routes.
+
+    Marks:
+      Vrak          wreck            67°51.000'N 013°30.025'E
+      Reine         harbor approach  67°55.291'N 013°25.800'E
+      Bøye          turning point    67°52.734'N 013°27.000'E
+      Sildeskallen  fishing ground   67°48.000'N 013°36.000'E  private
+
+    Routes:
+      Hjem              Bøye > Reine
+      Til Sildeskallen  Reine > Bøye > Sildeskallen
+
+    """
+  with_tool(() => {
+    write_hex("havbris.wpt", [
+      "46504c5402040002000c007f16712800000c080100045672616b0e0000007c286041010804000552",
+      "65696e650f007f7f75287f4e040807000542c3b8796510007f75692800321b0806010c53696c6465",
+      "736b616c6c656e04486a656d020f000e001054696c2053696c6465736b616c6c656e030e000f0010",
+      "0068243242",
+    ])
+    write_hex("terna.wpt", [
+      "46504c5401000200000004003e417f000c2d30020048454654203120200005003e3600000c160003",
+      "00464c55412020202037694b1d",
+    ])
+    before = (read_file_bytes("havbris.wpt"), read_file_bytes("terna.wpt"))
+    expect run_command("combine -p old -t 25 -o terna.wpt havbris.wpt")
+      == failure(2, `"terna.wpt" already exists. Give --replace to replace it`)
+    expect run_command("combine -p old -t 25 --replace -o havbris.wpt terna.wpt")
+      == failure(2, `"havbris.wpt" has private marks, so it's never replaced`)
+    expect run_command("combine terna.wpt havbris.wpt -p old -t 25 --replace -o terna.wpt")
+      == failure(2, `--out would replace the input "terna.wpt"`)
+    expect run_command("combine havbris.wpt terna.wpt -p old -t 25 -o shared.wpt")
+      == CommandResult { stdout: both }
+    expect run_command("combine terna.wpt -p old -t 25 -o shared.wpt --replace")
+      == CommandResult { stdout: one }
+    expect run_command("show shared.wpt") == CommandResult { stdout: shared_marks }
+    expect run_command("show havbris.wpt") == CommandResult { stdout: own_marks }
+    expect (read_file_bytes("havbris.wpt"), read_file_bytes("terna.wpt")) == before
+  })
+}
+
+test "Polish and Sámi names reach the old plotter whole" with scenarios {
+  expected = """
+    Merged 3 marks into 3 places. The farthest move is 0.7 m.
+    Wrote 3 marks and 0 routes for the old plotter, which holds 500 and 20.
+
+    Marks kept:
+      vito.wpt  Pawła    -> PAWLA    moved 0.4 m
+      vito.wpt  Čuâǥǥas  -> CUAGGAS  moved 0.7 m
+      vito.wpt  Skjæ\u{308}r    -> SKJÆR    moved 0.2 m
+
+    """
+  with_tool(() => {
+    write_hex("vito.wpt", [
+      "46504c54020300000012007f16712800000c08020006506177c58261130000007c28604101080300",
+      "0bc48c75c3a2c7a5c7a5617314007f7f75287f4e0408030008536b6ac3a6cc88725e764e6d",
+    ])
+    expect run_command("combine vito.wpt -p old -t 25 -o shared.wpt --details")
+      == CommandResult { stdout: expected }
+  })
 }

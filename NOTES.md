@@ -1,24 +1,25 @@
 # Notes
 
 ## Open questions about the spec
-- **Should `--replace` spare a damaged file that once had private marks?** We assume not, since any
-  damaged file may be replaced. But one wrong byte makes a file damaged, and its private marks could
-  often still be rescued. We could refuse a damaged file that begins like a plotter's.
-- **Should more letters get a stand-in on the old plotter?** We assume not, since all other spelling
-  stays. So Skolt Sámi's Ʒ and Ǯ, and letters such as Œ and Ħ, still become a space inside a name.
+- **Should a hazard also come with a route if only its boat's own position is within 500 m?** We
+  assume not, since distances are measured between positions as written. But merging can move a mark
+  by the tolerance, so with `-t 100`, a wreck that one boat put 420 m from a leg may be left out.
 
 ## Rules that must always hold
 1. No mark ends up farther than my tolerance from where its boat put it, however many marks merge,
    and counting the rounding to the plotter's units. It never becomes another kind of mark.
-2. No hazard is dropped to make room. If the hazards don't fit, I get no file.
+2. Every shared hazard inside my area, or within 500 m of a route in the file, is in the file. If
+   those inside don't fit, I get no file. With no `--area`, everything is inside.
 3. A route in the file takes me through all of its places, in the same order. It's whole or absent.
 4. My private marks never enter the file, and nor do their names or positions. Nothing that `combine`
-   prints or writes depends on the name of a route that uses one.
+   prints or writes depends on where one lies, or on the name of a route that uses one.
 5. The plotter can load the file: it's within the plotter's limits, and no two marks, or two routes,
    have the same name.
-6. Nothing is left out for lack of room without my being told, or while there's still room for it.
+6. Nothing that I asked for is left out for lack of room without my being told, or while there's
+   still room for it.
 7. No file of mine is replaced unless I said `--replace`. An input never is, and nor is a plotter's
    file with a private mark. I never get half a file.
+8. Nothing outside my area takes room, unless a route in the file needs it.
 
 ## Other rules
 Privacy
@@ -37,6 +38,22 @@ Merging
 - If a mark starts a place that the plotter's units can't store within the tolerance, the run is
   refused, even if that place would have been left out. A tolerance of 2 m is always enough.
 
+Area
+- A box includes its edges, and runs east from WEST. 180°E and 180°W are one meridian, and a box that
+  reaches a pole has a mark at that pole, whatever its longitude.
+- Degrees may have leading zeros. The letters are capitals, and a point needs a decimal after it.
+- All marks are merged first, so one outside the area can give a place its name and position, count
+  among its files, or be too exact for the plotter's units. That refusal comes before "no shared mark".
+- A place is inside if any of its marks is, where its boat put it. If none is, the run is refused.
+- A route is wanted if any of its places is inside. One that only crosses the area isn't, and nor is
+  one with no stops.
+- A wanted route needs its stops, and every hazard within 500 m of a leg, between positions as
+  written. It takes none beyond 505 m. A leg is the shortest line on WGS 84. Stops on opposite sides
+  of the Earth can have several, and then one of them is used.
+- Routes that aren't wanted, and outside places that aren't written, are counted and never listed.
+  That includes the outside stops of a wanted route that was left out.
+- Private marks and their routes are reported wherever they lie, and are in none of the area's counts.
+
 Routes
 - Stops in a row that became one place are visited once. A route with fewer than two stops after
   that is left out and listed.
@@ -48,14 +65,16 @@ Routes
 
 Room
 - Hazards are wrecks, snagged gear and rocks.
-- Hazards get room first. Then routes do, in the order given, each with all of its marks. One that
-  doesn't fit doesn't stop a later one.
-- The rest goes to harbor approaches, anchorages, fishing grounds and then turning points. Within a
-  kind, a place that more files have comes first, and then the order given.
+- Hazards inside get room first. Then wanted routes do, in the order given, each with its stops and
+  then its hazards in the order given, or with none of them. One that doesn't fit doesn't stop a later
+  one.
+- The rest goes to the harbor approaches, anchorages, fishing grounds and then turning points inside.
+  Within a kind, a place that more files have comes first, and then the order given.
 - The file has its marks in the order that they got room, with new ids.
 
 Saving
 - A file that mustn't be replaced is refused after the inputs are read, and before they're merged.
+- `--replace` replaces a damaged file, even one that once had private marks.
 - A link to nothing needs no `--replace`. The file is made where it leads.
 - The report is printed after the file is saved. If it can't be printed, the exit code isn't 0, but
   the new file stays.
@@ -63,7 +82,8 @@ Saving
 Names
 - The old plotter gets capitals, with ÆØÅ. Other letters lose their accents, Ä and Ö become Æ and Ø,
   Ł is L, Ǥ is G, and what it can't show becomes a space. But a separate accent (any combining mark)
-  that can't be joined to its letter is dropped.
+  that can't be joined to its letter is dropped. No other letter has a stand-in, so Ʒ, Ǯ, Œ and Ħ
+  become a space.
 - Neither plotter gets control or invisible characters.
 - A name that's too long loses small words such as "ved", and has compass points cut to initials.
   Then it loses the word for its own kind, such as "Vrak", and then words are dropped or trimmed.

@@ -1,4 +1,5 @@
 // Positions on the WGS 84 ellipsoid, and the distance between two of them.
+import vectors { Vec3 }
 
 // Angles are counted in ticks of about 3.7 mm. Both revisions' units are a whole number of ticks,
 // so reading a file never rounds a position.
@@ -11,8 +12,8 @@ pub data Position { latitude: Latitude, longitude: Longitude }
 pub type Millimeters = Size
 
 // The ellipsoid, in millimeters.
-const equator_radius = 6_378_137_000.0
-const eccentricity_squared = 0.00669437999014
+pub const equator_radius = 6_378_137_000.0
+pub const eccentricity_squared = 0.00669437999014
 const tightest_radius = equator_radius * (1.0 - eccentricity_squared)
 const pole_to_pole = 20_003_931_459
 
@@ -21,9 +22,9 @@ const float_noise = 0.0001
 
 // A point in space, in millimeters from the Earth's center. Unlike latitude and longitude, these
 // coordinates have no special cases at the poles or the date line.
-pub data Point { x: F64, y: F64, z: F64 }
+pub type Point = Vec3<F64>
 
-fn radians(ticks: Int) -> F64 { (F64(ticks) / F64(ticks_per_degree)).to_radians() }
+pub fn radians(ticks: Int) -> F64 { (F64(ticks) / F64(ticks_per_degree)).to_radians() }
 
 pub fn Position.point(self) -> Point {
   latitude = radians(@latitude)

@@ -1,10 +1,4 @@
-fn at(latitude: F64, longitude: F64) -> Position {
-  Position { latitude: ticks(latitude), longitude: ticks(longitude) }
-}
-
-fn ticks(degrees: F64) -> Int {
-  (degrees * 30_000_000.0).round().to_int() else panic("an angle")
-}
+import ./samples { at }
 
 test "distances match the published lengths of a degree" {
   // A degree of latitude is 110,574 m at the equator and 111,412 m at 60°.

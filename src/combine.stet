@@ -1,6 +1,9 @@
 // Turns a pool into the chart for one plotter: merge, relink, fit, and then name what's kept.
+import ./area { Bounds, is_inside }
 import ./chart { Chart, Mark, Route, without_repeats }
-import ./fit { Candidate, Fitted, RouteFate, Selection, TooManyHazards, fit, is_due }
+import ./fit {
+  Fitted, RouteFate, Selection, TooManyHazards, fit, has_all_for, is_due, kept_route_needs,
+}
 import ./merge { Merged, TooCoarse, merge }
 import ./names { Wish, are_distinct, distinct_names, is_name_for }
 import ./plotter { Limits, Plotter }
@@ -10,17 +13,21 @@ import ./promises {
   has_only_shared_marks, has_only_whole_routes, is_made_from, is_named_after, is_near, keeps_marks,
   stand_for, visits_every_stop,
 }
+import ./waters { Candidate, Waters }
 
 part proofs/combine
 
 pub data Combined {
   chart: Chart,
   merged: Merged,
+  waters: Waters,                    // It has a candidate for each of the merged places.
   selection: Selection,              // A place's slot is its index in the chart.
   route_fates: List<RouteFate>,      // There's one for each of the pool's routes.
   kept_routes: List<Size>,           // The pool's route that each of the chart's routes came from.
   relinked: ProofOnly<List<Route>>,  // The pool's routes, over the merged places.
 }
+
+pub data NothingInside {}
 
 // Returns the index in the chart of what one of the pool's marks became, unless it was left out.
 pub fn Combined.slot_of(self, mark: Size) -> Size? {
@@ -33,27 +40,41 @@ pub spec fn Combined.leaves_out(self, mark: Int) -> Bool {
   @merged.place_of.get(mark) is some(place) and @selection.slot_of.get(place) is some(none)
 }
 
+// Is this one of the pool's marks at a place that's inside the area?
+pub fn Combined.wants(self, mark: Int) -> Bool {
+  @merged.place_of.get(mark) is some(place) and @waters.places.get(place)?.is_inside == true
+}
+
 // Returns the index in the chart of one of the pool's routes, unless it was left out.
 pub fn Combined.route_slot_of(self, route: Size) -> Size? {
   @kept_routes.find(if @route_fates[route] is :same_as(earlier) { earlier } else { route })
 }
 
-pub fn combine(pool: Pool, plotter: Plotter, limits: Limits, tolerance: Millimeters) -> Combined
-    fails TooCoarse | TooManyHazards {
-  claim if succeeds { keeps_marks(result.chart, pool.charts, limits, tolerance) }
+pub fn combine(
+  pool: Pool,
+  plotter: Plotter,
+  limits: Limits,
+  tolerance: Millimeters,
+  area: [Bounds] = [],
+) -> Combined fails TooCoarse | NothingInside | TooManyHazards {
+  claim if succeeds {
+    keeps_marks(result.chart, pool.charts, limits, tolerance, area)
+  }
+
   claim if succeeds { has_only_shared_marks(result.chart, pool.charts, plotter) }
   claim if succeeds {
     has_only_whole_routes(result.chart, pool.charts, plotter, tolerance)
   }
 
-  // A mark is in the chart, as its own kind and within the tolerance, or else it's no hazard and
-  // the plotter is full.
+  // A mark is in the chart, as its own kind and within the tolerance, or else its place is outside,
+  // or it's no hazard and the plotter is full.
   claim if succeeds {
     every index, pooled in pool.marks {
       if result.slot_of(index) is some(slot) {
         slot < result.chart.marks.size and is_near(result.chart.marks[slot], pooled.mark, tolerance)
       } else {
-        not pooled.mark.kind.is_hazard and result.chart.marks.size == limits.marks
+        not result.wants(index)
+          or (not pooled.mark.kind.is_hazard and result.chart.marks.size == limits.marks)
       }
     }
   }
@@ -122,14 +143,23 @@ pub fn combine(pool: Pool, plotter: Plotter, limits: Limits, tolerance: Millimet
 
   claim if succeeds {
     every index, fate in result.route_fates {
-      is_due(
-        fate,
-        result.route_fates[..index],
-        result.relinked,
-        result.merged.places.map(place => place.kind.is_hazard),
-        limits,
-      )
+      is_due(fate, result.route_fates[..index], result.relinked, result.waters, limits)
     }
+  }
+
+  // A kept route has the hazards that are found near it, and nothing else is kept from outside.
+  claim if succeeds {
+    every index in result.kept_routes {
+      has_all_for(result.relinked[index].stops, result.selection, result.waters)
+    }
+  }
+
+  claim if succeeds {
+    result.chart.marks.size == result.selection.places.size
+      and every place in result.selection.places {
+        result.waters.places[place].is_inside
+          or kept_route_needs(place, result.route_fates, result.relinked, result.waters)
+      }
   }
 
   // The places that those reasons count are the ones that merging the pool's marks gives.
@@ -137,17 +167,33 @@ pub fn combine(pool: Pool, plotter: Plotter, limits: Limits, tolerance: Millimet
     result.merged == merge(pool.marks.map(pooled => pooled.mark), plotter.unit, tolerance)
   }
 
-  // It refuses only if a mark can't be stored within the tolerance, or the hazards don't fit.
+  claim if succeeds {
+    result.waters.has_area == (area.size > 0)
+      and are_candidates(result.waters.places, pool.marks, result.merged, area)
+  }
+
+  // It refuses only if a mark can't be stored within the tolerance, the area has no shared mark, or
+  // the hazards inside don't fit.
   claim if fails TooCoarse(_) {
     any pooled in pool.marks {
       distance(pooled.mark.position, pooled.mark.position.rounded(plotter.unit)) > tolerance
     }
   }
 
+  claim if fails NothingInside(_) {
+    area.size > 0 and every pooled in pool.marks { not is_inside(pooled.mark.position, area) }
+  }
+
+  claim if succeeds and area.size > 0 {
+    any pooled in pool.marks { is_inside(pooled.mark.position, area) }
+  }
+
   claim if fails TooManyHazards(_) {
-    merge(pool.marks.map(pooled => pooled.mark), plotter.unit, tolerance).places
-        .count(place => place.kind.is_hazard)
-      > limits.marks
+    candidates(
+      pool.marks,
+      merge(pool.marks.map(pooled => pooled.mark), plotter.unit, tolerance),
+      area,
+    ).count(each => each.is_hazard_inside()) > limits.marks
   }
 
   // The plotter can hold it.
@@ -163,8 +209,11 @@ pub fn combine(pool: Pool, plotter: Plotter, limits: Limits, tolerance: Millimet
   }
 
   merged = merge(pool.marks.map(pooled => pooled.mark), plotter.unit, tolerance)
+  waters = Waters(candidates(pool.marks, merged, area), has_area: not area.is_empty())
+  if waters.has_area and not waters.places.any(each => each.is_inside) { fail NothingInside {} }
+
   routes = pool.routes.map(pooled => pooled.route.relinked(merged.place_of))
-  Fitted { selection, route_fates } = fit(candidates(pool.marks, merged), routes, limits)
+  Fitted { selection, route_fates } = fit(waters, routes, limits)
   kept_routes = kept_indexes(route_fates)
   chart = Chart {
     marks: written_marks(pool.marks, merged, selection, plotter),
@@ -174,6 +223,7 @@ pub fn combine(pool: Pool, plotter: Plotter, limits: Limits, tolerance: Millimet
   combined = Combined {
     chart,
     merged,
+    waters,
     selection,
     route_fates,
     kept_routes,
@@ -181,7 +231,7 @@ pub fn combine(pool: Pool, plotter: Plotter, limits: Limits, tolerance: Millimet
   }
 
   // The pool has just what the boats may share, so what holds of it holds of their charts.
-  proof marks_are_kept(combined, pool, limits, tolerance)
+  proof marks_are_kept(combined, pool, limits, tolerance, area)
   proof routes_are_whole(combined, pool, plotter, tolerance)
   combined
 }
@@ -191,16 +241,37 @@ spec fn follows(written: Route, original: Route, combined: Combined) -> Bool {
     == without_repeats(original.stops.map(mark => combined.merged.place_of[mark]))
 }
 
-fn candidates(marks: [PooledMark], merged: Merged) -> List<Candidate> {
-  claim result.size == merged.places.size
-  claim every index, place in merged.places { result[index].kind == place.kind }
-  claim result.map(each => each.kind.is_hazard) == merged.places.map(place => place.kind.is_hazard)
+// There's one for each place. It's inside if any of its marks is, where its boat put it.
+spec fn are_candidates(
+  found: [Candidate],
+  marks: [PooledMark],
+  merged: Merged,
+  area: [Bounds],
+) -> Bool {
+  found.size == merged.places.size and every at, place in merged.places {
+    found[at].kind == place.kind
+      and found[at].position == place.position
+      and found[at].is_inside == any index, pooled in marks {
+        merged.place_of.get(index) == at and is_inside(pooled.mark.position, area)
+      }
+  }
+}
+
+fn candidates(marks: [PooledMark], merged: Merged, area: [Bounds]) -> List<Candidate> {
+  claim are_candidates(result, marks, merged, area)
 
   var files = List.filled(merged.places.size, Set<Size>())
-  for index, pooled in marks { files[merged.place_of[index]].add(pooled.file) }
+  var are_inside = List.filled(merged.places.size, false)
+  for index, pooled in marks {
+    files[merged.place_of[index]].add(pooled.file)
+    if is_inside(pooled.mark.position, area) { are_inside[merged.place_of[index]] = true }
+  }
+
   List.filled_by(files.size, at => Candidate {
     kind: merged.places[at].kind,
+    position: merged.places[at].position,
     boats: files[at].size,
+    is_inside: are_inside[at],
   })
 }
 

@@ -1,15 +1,15 @@
-// Decides what gets the plotter's room: first every hazard, then whole routes, then other places.
-import ./chart { Kind, Route }
+// Decides what gets the plotter's room: first every hazard inside the area, then the wanted routes
+// with all that they need, and then the other places inside.
+import ./chart { Route }
 import ./plotter { Limits }
-
-// A place that wants room. `boats` counts the files that have a mark there.
-pub data Candidate { kind: Kind, boats: Size }
+import ./waters { Candidate, Waters, is_on }
 
 pub data TooManyHazards { hazards: Size }
 
 pub type RouteFate =
   | kept
   | same_as(Size)  // This earlier route was kept, and has the same stops.
+  | outside
   | goes_nowhere
   | too_long
   | no_room_for_route
@@ -33,97 +33,121 @@ fn Selection.add(edit self, place: Size) {
 
 pub data Fitted { selection: Selection, route_fates: List<RouteFate> }
 
-// The routes' stops are indexes into `candidates`.
-pub fn fit(candidates: [Candidate], routes: [Route], limits: Limits) -> Fitted
-    fails TooManyHazards {
-  require routes.all(route => route.stops.all(stop => stop < candidates.size))
+// The routes' stops are indexes into the waters' places.
+pub fn fit(waters: Waters, routes: [Route], limits: Limits) -> Fitted fails TooManyHazards {
+  require routes.all(route => route.stops.all(stop => stop < waters.places.size))
 
-  claim fails == (candidates.count(each => each.kind.is_hazard) > limits.marks)
+  claim fails == (waters.places.count(each => each.is_hazard_inside()) > limits.marks)
   claim if succeeds {
-    result.selection.slot_of.size == candidates.size and result.route_fates.size == routes.size
+    result.selection.slot_of.size == waters.places.size and result.route_fates.size == routes.size
   }
 
-  // Every hazard is kept, and so is every stop of a route that's kept.
+  // Every hazard inside is kept, and so is all that a kept route needs.
   claim if succeeds {
-    every place, each in candidates {
-      if each.kind.is_hazard { result.selection.has(place) }
+    every place, each in waters.places {
+      if each.is_hazard_inside() { result.selection.has(place) }
     }
   }
 
   claim if succeeds {
     every index, route in routes {
-      if result.route_fates[index] is :kept { is_sailable(route, result.selection, limits) }
+      if result.route_fates[index] is :kept { is_sailable(route, result.selection, waters, limits) }
     }
   }
 
   // Any other route is a repeat, or has a true reason to be left out.
   claim if succeeds {
     every index, fate in result.route_fates {
-      is_due(
-        fate,
-        result.route_fates[..index],
-        routes,
-        candidates.map(each => each.kind.is_hazard),
-        limits,
-      )
+      is_due(fate, result.route_fates[..index], routes, waters, limits)
     }
   }
 
-  // It all fits, and a place is left out only if the plotter is full.
+  // Nothing else from outside is kept.
+  claim if succeeds {
+    every place, each in waters.places {
+      if result.selection.has(place) {
+        each.is_inside or kept_route_needs(place, result.route_fates, routes, waters)
+      }
+    }
+  }
+
+  // It all fits, and a place inside is left out only if the plotter is full.
   claim if succeeds { result.selection.places.size <= limits.marks }
   claim if succeeds {
     result.route_fates.count(fate => fate is :kept) <= limits.routes
   }
 
   claim if succeeds and result.selection.places.size < limits.marks {
-    every place in 0..candidates.size { result.selection.has(place) }
+    every place, each in waters.places {
+      if each.is_inside { result.selection.has(place) }
+    }
   }
 
-  var selection = select_hazards(candidates)
+  var selection = select_hazards(waters.places)
   if selection.places.size > limits.marks { fail TooManyHazards { hazards: selection.places.size } }
-  route_fates = selection.add_routes(routes, limits)
-  selection.fill(by_priority(candidates), limits.marks)
+  route_fates = selection.add_routes(routes, waters, limits)
+  selection.fill(by_priority(waters.places), limits.marks)
   Fitted { selection, route_fates }
 }
 
-pub spec fn is_sailable(route: Route, selection: Selection, limits: Limits) -> Bool {
-  2 <= route.stops.size <= limits.stops
-    and every stop in route.stops { stop < selection.slot_of.size and selection.has(stop) }
+pub spec fn is_sailable(
+  route: Route,
+  selection: Selection,
+  waters: Waters,
+  limits: Limits,
+) -> Bool {
+  2 <= route.stops.size <= limits.stops and has_all_for(route.stops, selection, waters)
 }
 
-// Is this fate true of the route that comes after those with the `earlier` fates? Only hazards and
-// earlier routes can take its room. `is_hazard` has an item for each place.
+// The selection has each stop, and each hazard that's found near a leg.
+pub spec fn has_all_for(stops: [Size], selection: Selection, waters: Waters) -> Bool {
+  (every stop in stops { stop < selection.slot_of.size and selection.has(stop) })
+    and every leg in 1..stops.size {
+      every hazard in waters.hazards_near(stops[leg - 1], stops[leg]) {
+        hazard < selection.slot_of.size and selection.has(hazard)
+      }
+    }
+}
+
+// Is this fate true of the route that comes after those with the `earlier` fates? Only hazards
+// inside and earlier routes can take its room.
 pub spec fn is_due(
   fate: RouteFate,
   earlier: [RouteFate],
   routes: [Route],
-  is_hazard: [Bool],
+  waters: Waters,
   limits: Limits,
 ) -> Bool {
   route = routes.get(earlier.size) else return false
+  if not waters.wants(route.stops) { return fate is :outside }
   match fate {
     :kept => true
     :same_as(other) =>
       other < earlier.size and earlier[other] is :kept and routes[other].stops == route.stops
+    :outside => false
     :goes_nowhere => route.stops.size < 2
     :too_long => route.stops.size > limits.stops
     :no_room_for_route => earlier.count(each => each is :kept) >= limits.routes
-    :no_room_for_marks => range_list(0, is_hazard.size).count(
-      place => is_hazard.get(place) == true
-        or is_on_kept_route(place, earlier, routes)
-        or is_on(place, route.stops)
+    :no_room_for_marks => range_list(0, waters.places.size).count(
+      place => is_taken(place, earlier, routes, waters) or waters.needs(route.stops, place)
     ) > limits.marks
   }
 }
 
-pub spec fn is_on_kept_route(place: Int, fates: [RouteFate], routes: [Route]) -> Bool {
-  any index, fate in fates {
-    fate is :kept and index < routes.size and is_on(place, routes[index].stops)
-  }
+pub spec fn is_taken(place: Int, fates: [RouteFate], routes: [Route], waters: Waters) -> Bool {
+  (waters.places.get(place) is some(each) and each.is_hazard_inside())
+    or kept_route_needs(place, fates, routes, waters)
 }
 
-pub spec fn is_on(place: Int, stops: [Size]) -> Bool {
-  any stop in stops { stop == place }
+pub spec fn kept_route_needs(
+  place: Int,
+  fates: [RouteFate],
+  routes: [Route],
+  waters: Waters,
+) -> Bool {
+  any index, fate in fates {
+    fate is :kept and index < routes.size and waters.needs(routes[index].stops, place)
+  }
 }
 
 spec fn keeps_all(later: Selection, earlier: Selection) -> Bool {
@@ -134,48 +158,55 @@ spec fn keeps_all(later: Selection, earlier: Selection) -> Bool {
 
 fn select_hazards(candidates: [Candidate]) -> Selection {
   claim result.slot_of.size == candidates.size
-  claim result.places.size == candidates.count(each => each.kind.is_hazard)
-  claim every place, each in candidates { result.has(place) == each.kind.is_hazard }
+  claim result.places.size == candidates.count(each => each.is_hazard_inside())
+  claim every place, each in candidates { result.has(place) == each.is_hazard_inside() }
 
   var selection = Selection { places: [], slot_of: List.filled(candidates.size, none) }
   for place, each in candidates {
-    if each.kind.is_hazard { selection.add(place) }
+    if each.is_hazard_inside() { selection.add(place) }
   }
 
   selection
 }
 
 // Routes are tried in order. One that doesn't fit doesn't stop a later one that does.
-fn Selection.add_routes(edit self, routes: [Route], limits: Limits) -> List<RouteFate> {
+fn Selection.add_routes(
+  edit self,
+  routes: [Route],
+  waters: Waters,
+  limits: Limits,
+) -> List<RouteFate> {
+  proved require @slot_of.size == waters.places.size
+  proved require every place, each in waters.places { @has(place) == each.is_hazard_inside() }
   claim keeps_all(self, old self)
   claim if old @places.size <= limits.marks { @places.size <= limits.marks }
   claim result.size == routes.size and result.count(fate => fate is :kept) <= limits.routes
   claim every index, route in routes {
-    if result[index] is :kept { is_sailable(route, self, limits) }
+    if result[index] is :kept { is_sailable(route, self, waters, limits) }
   }
 
-  claim every index, fate in result {
-    is_due(fate, result[..index], routes, (old @slot_of).map(slot => slot is not none), limits)
+  claim every index, fate in result { is_due(fate, result[..index], routes, waters, limits) }
+  claim every place in 0..@slot_of.size {
+    if @has(place) { is_taken(place, result, routes, waters) }
   }
 
-  spec is_hazard = @slot_of.map(slot => slot is not none)
   var fates = List<RouteFate>(), kept = Map<List<Size>, Size>()
   for index, route in routes {
-    invariant fates.size == index and @slot_of.size == is_hazard.size
+    invariant fates.size == index and @slot_of.size == waters.places.size
     invariant kept.size == fates.count(fate => fate is :kept)
     invariant every stops, at in kept {
       at < index and fates[at] is :kept and routes[at].stops == stops
     }
 
     invariant every place in 0..@slot_of.size {
-      if @has(place) {
-        is_hazard.get(place) == true or is_on_kept_route(place, fates, routes)
-      }
+      if @has(place) { is_taken(place, fates, routes, waters) }
     }
 
-    invariant every at, fate in fates { is_due(fate, fates[..at], routes, is_hazard, limits) }
+    invariant every at, fate in fates { is_due(fate, fates[..at], routes, waters, limits) }
 
-    if route.stops.size < 2 {
+    if not waters.wants(route.stops) {
+      fates.push(:outside)
+    } else if route.stops.size < 2 {
       fates.push(:goes_nowhere)
     } else if kept.get(route.stops) is some(earlier) {
       fates.push(:same_as(earlier))
@@ -183,16 +214,14 @@ fn Selection.add_routes(edit self, routes: [Route], limits: Limits) -> List<Rout
       fates.push(:too_long)
     } else if kept.size >= limits.routes {
       fates.push(:no_room_for_route)
-    } else if @add_all(route.stops, limits.marks) {
+    } else if @add_route(route.stops, waters, limits.marks) {
       kept[route.stops] = index
       fates.push(:kept)
     } else {
       proof count_at_most(
-        range_list(0, is_hazard.size),
-        place => is_on(place, @places) or is_on(place, route.stops),
-        place => is_hazard.get(place) == true
-          or is_on_kept_route(place, fates, routes)
-          or is_on(place, route.stops),
+        range_list(0, waters.places.size),
+        place => is_on(place, @places) or waters.needs(route.stops, place),
+        place => is_taken(place, fates, routes, waters) or waters.needs(route.stops, place),
       )
       fates.push(:no_room_for_marks)
     }
@@ -201,40 +230,49 @@ fn Selection.add_routes(edit self, routes: [Route], limits: Limits) -> List<Rout
   fates
 }
 
-// Adds all of the places, or else returns false and adds none of them.
-fn Selection.add_all(edit self, places: [Size], room: Size) -> Bool {
+// Adds the stops and then the hazards near the legs, or else returns false and adds nothing.
+fn Selection.add_route(edit self, stops: [Size], waters: Waters, room: Size) -> Bool {
   claim keeps_all(self, old self)
   claim if result {
-    @places.size <= room and every place in places { place < @slot_of.size and @has(place) }
+    @places.size <= room and has_all_for(stops, self, waters)
   } else {
     self == old self
-      and range_list(0, @slot_of.size).count(place => is_on(place, @places) or is_on(place, places))
+      and range_list(0, @slot_of.size)
+          .count(place => is_on(place, @places) or waters.needs(stops, place))
         > room
   }
 
   claim every place in 0..@slot_of.size {
-    if @has(place) { (old self).has(place) or is_on(place, places) }
+    if @has(place) { (old self).has(place) or waters.needs(stops, place) }
   }
 
-  missing = Set.of(places.filter(place => not @has(place))).keys()
+  missing = @missing_for(stops, waters, room)
   if @places.size + missing.size > room {
     proof distinct_places_are_counted(
       @places + missing,
       @slot_of.size,
-      place => is_on(place, @places) or is_on(place, places),
+      place => is_on(place, @places) or waters.needs(stops, place),
     )
     return false
   }
 
-  spec before = self
-  for done, place in missing {
-    invariant every added in missing[..done] { added < @slot_of.size and @has(added) }
+  for stop in stops { @add(stop) }
+  for place in missing.sorted() { @add(place) }
+  true
+}
 
-    @add(place)
+// Returns the places that a route needs and the selection lacks. Thousands of routes may be tried
+// for the last of the room, so it stops looking as soon as they're too many.
+fn Selection.missing_for(self, stops: [Size], waters: Waters, room: Size) -> List<Size> {
+  var missing = Set.of(stops.filter(place => not @has(place)))
+  for leg in 1..stops.size {
+    if @places.size + missing.size > room { break }
+    for hazard in waters.hazards_near(stops[leg - 1], stops[leg]) {
+      if not @has(hazard) { missing.add(hazard) }
+    }
   }
 
-  prove every place in places { before.has(place) or missing.has(place) }
-  true
+  missing.keys()
 }
 
 // Adds places in the given order for as long as there's room.
@@ -245,17 +283,22 @@ fn Selection.fill(edit self, order: [Size], room: Size) {
     every place in order { place < @slot_of.size and @has(place) }
   }
 
+  claim every place in 0..@slot_of.size {
+    if @has(place) { (old self).has(place) or is_on(place, order) }
+  }
+
   for place in order {
     if @places.size < room { @add(place) }
   }
 }
 
-// Orders places by kind, then by how many boats have them, and then as they came.
+// Orders the places inside by kind, then by how many boats have them, and then as they came.
 fn by_priority(candidates: [Candidate]) -> List<Size> {
-  claim every place in 0..candidates.size { result.has(place) }
+  claim every place, each in candidates { result.has(place) == each.is_inside }
 
   List
     .filled_by(candidates.size, place => Size(place))
+    .filter(place => candidates[place].is_inside)
     .sorted_by(place => (Int(candidates[place].kind), -candidates[place].boats))
 }
 

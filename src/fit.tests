@@ -1,31 +1,37 @@
-import ./samples { route }
+import ./chart { Kind }
+import ./samples { north, route }
 
-fn candidates_of(kinds: [Kind]) -> List<Candidate> {
-  kinds.map(kind => Candidate { kind, boats: 1 })
+fn candidate(kind: Kind, boats: Size) -> Candidate {
+  Candidate { kind, position: north(0), boats, is_inside: true }
+}
+
+fn waters_of(kinds: [Kind]) -> Waters {
+  Waters(kinds.map(kind => candidate(kind, 1)), has_area: false)
 }
 
 fn room_for(marks: Size) -> Limits { Limits { marks, routes: 2, stops: 4 } }
 
 test "hazards get room first, then routes, then the rest" {
-  candidates = candidates_of([:approach, :turn, :wreck, :ground, :snag, :rock])
+  waters = waters_of([:approach, :turn, :wreck, :ground, :snag, :rock])
   routes = [route("a", [1, 3])]
-  expect fit(candidates, routes, room_for(6)).selection.places == [2, 4, 5, 1, 3, 0]
-  expect fit(candidates, routes, room_for(5)).selection.places == [2, 4, 5, 1, 3]
-  expect fit(candidates, routes, room_for(4)).selection.places == [2, 4, 5, 0]
-  expect fit(candidates, routes, room_for(3)).selection.places == [2, 4, 5]
-  expect fit(candidates, routes, room_for(2)) fails TooManyHazards { hazards: 3 }
+  expect fit(waters, routes, room_for(6)).selection.places == [2, 4, 5, 1, 3, 0]
+  expect fit(waters, routes, room_for(5)).selection.places == [2, 4, 5, 1, 3]
+  expect fit(waters, routes, room_for(4)).selection.places == [2, 4, 5, 0]
+  expect fit(waters, routes, room_for(3)).selection.places == [2, 4, 5]
+  expect fit(waters, routes, room_for(2)) fails TooManyHazards { hazards: 3 }
 }
 
 test "other places go by kind, then by the number of boats, then by order" {
-  candidates = [
-    Candidate { kind: :turn, boats: 9 },
-    Candidate { kind: :ground, boats: 1 },
-    Candidate { kind: :ground, boats: 2 },
-    Candidate { kind: :ground, boats: 1 },
-    Candidate { kind: :anchorage, boats: 1 },
-    Candidate { kind: :approach, boats: 1 },
+  candidates: List<Candidate> = [
+    candidate(:turn, 9),
+    candidate(:ground, 1),
+    candidate(:ground, 2),
+    candidate(:ground, 1),
+    candidate(:anchorage, 1),
+    candidate(:approach, 1),
   ]
-  expect fit(candidates, [], room_for(6)).selection.places == [5, 4, 2, 1, 3, 0]
+  expect fit(Waters(candidates, has_area: false), [], room_for(6)).selection.places
+    == [5, 4, 2, 1, 3, 0]
 }
 
 test "each route's fate" {
@@ -39,7 +45,7 @@ test "each route's fate" {
     route("a third", [0, 1]),
     route("the same when full", [0, 2, 1, 0]),
   ]
-  fitted = fit(candidates_of([:turn, :turn, :turn, :turn]), routes, room_for(3))
+  fitted = fit(waters_of([:turn, :turn, :turn, :turn]), routes, room_for(3))
   expect fitted.route_fates == [
     :goes_nowhere,
     :too_long,
@@ -53,4 +59,54 @@ test "each route's fate" {
   expect fitted.selection.places == [0, 1, 2]
 }
 
-test "nothing fits in no room" { expect fit([], [], room_for(0)).selection.places.is_empty() }
+test "nothing fits in no room" {
+  expect fit(waters_of([]), [], room_for(0)).selection.places.is_empty()
+}
+
+// These places are on one meridian, where 500 m is 269 units. The area ends at unit 0.
+fn coast(places: [(Kind, Int)]) -> Waters {
+  candidates = places.map(((kind, units)) => Candidate {
+    kind,
+    position: north(units),
+    boats: 1,
+    is_inside: units <= 0,
+  })
+
+  Waters(candidates, has_area: true)
+}
+
+test "a wanted route brings its stops and then its hazards in the order given, or nothing" {
+  waters = coast([
+    (:rock, 2200),
+    (:turn, 2000),
+    (:wreck, 500),
+    (:approach, 0),
+    (:snag, -900),
+    (:ground, 600),
+    (:rock, 2300),
+    (:ground, -50),
+    (:snag, 1000),
+  ])
+  routes = [route("out", [3, 8, 1])]
+  expect fit(waters, routes, room_for(9)).selection.places == [4, 3, 8, 1, 0, 2, 7]
+  expect fit(waters, routes, room_for(6)).selection.places == [4, 3, 8, 1, 0, 2]
+  expect fit(waters, routes, room_for(5)).selection.places == [4, 3, 7]
+  expect fit(waters, routes, room_for(5)).route_fates == [:no_room_for_marks]
+  expect fit(waters, routes, room_for(0)) fails TooManyHazards { hazards: 1 }
+}
+
+test "a route with no place inside isn't wanted, whatever else is wrong with it" {
+  routes = [
+    route("none", []),
+    route("one", [1]),
+    route("long", [1, 2, 1, 2, 1]),
+    route("two", [1, 2]),
+  ]
+  fitted = fit(coast([(:turn, 0), (:turn, 10), (:rock, 20)]), routes, room_for(9))
+  expect fitted.route_fates == [:outside, :outside, :outside, :outside]
+  expect fitted.selection.places == [0]
+}
+
+test "with no area, a route with no stops is still left out for going nowhere" {
+  expect fit(waters_of([:turn]), [route("none", [])], room_for(9)).route_fates == [:goes_nowhere]
+}

@@ -2,9 +2,10 @@
 import cli
 import io
 import system
+import ./area { Bounds }
 import ./chart { Chart }
 import ./chart_file { ChartFile }
-import ./combine { combine }
+import ./combine { NothingInside, combine }
 import ./fit { TooManyHazards }
 import ./listing
 import ./merge { TooCoarse }
@@ -39,17 +40,21 @@ type Command =
 type Files = List<cli.File> where it.size > 0
 
 data Options {
-  plotter: Plotter,  // the plotter that will load the file
-  tolerance: u32,    // the farthest that a mark may move, in whole meters
-  out: cli.File,     // the file to write
-  replace: Bool,     // replace that file if it exists, unless it has private marks
-  details: Bool,     // also list each kept mark's new name, and how far it moved
+  plotter: Plotter,    // the plotter that will load the file
+  tolerance: u32,      // the farthest that a mark may move, in whole meters
+  area: List<Bounds>,  // keep to this box, as in 67:50N,13:00E,68:10.5N,14:30E
+  out: cli.File,       // the file to write
+  replace: Bool,       // replace that file if it exists, unless it has private marks
+  details: Bool,       // also list each kept mark's new name, and how far it moved
 }
 
 Command is cli.Cli
 
 Options is cli.Cli {
-  plotter as "-p --plotter", tolerance as "-t --tolerance METERS", out as "-o --out"
+  plotter as "-p --plotter",
+  tolerance as "-t --tolerance METERS",
+  area as "--area SOUTH,WEST,NORTH,EAST",
+  out as "-o --out"
 }
 
 // The ways that a run can fail. Each one holds the message for the user.
@@ -78,13 +83,14 @@ spec fn is_apart_from_report(path: Path) -> Bool {
 // The bytes hold exactly the chart that `combine` made from these files, with these options, and
 // that chart keeps the promises.
 spec fn is_combination(bytes: [u8], files: [cli.File], options: Options) -> Bool {
-  any combine(pool, plotter, limits, tolerance) returned combined {
+  any combine(pool, plotter, limits, tolerance, area) returned combined {
     were_read(pool.charts, files)
       and plotter == options.plotter
       and limits == limits_of(plotter)
       and tolerance == 1000 * options.tolerance
+      and area == options.area
       and chart_file.decode(bytes) == ChartFile { plotter, chart: combined.chart }
-      and keeps_marks(combined.chart, pool.charts, limits, tolerance)
+      and keeps_marks(combined.chart, pool.charts, limits, tolerance, area)
       and has_only_shared_marks(combined.chart, pool.charts, plotter)
       and has_only_whole_routes(combined.chart, pool.charts, plotter, tolerance)
   }
@@ -119,7 +125,7 @@ spec fn holds_private_mark(bytes: [u8]) -> Bool {
 
 spec fn has_saved_and_told(files: [cli.File]) -> Bool {
   (io.save_new returned _ or io.save returned _)
-    and any combine(pool, _, limits, _) returned combined {
+    and any combine(pool, _, limits, _, _) returned combined {
       any print(text) returned _ {
         text == report.left_out(pool, combined, names_of(files), limits)
       }
@@ -229,11 +235,15 @@ fn combine_files(files: [cli.File], options: Options) fails Failure {
   refuse_protected_file(options)
   plotter = options.plotter
   file_names = names_of(files)
-  combined = combine(pool, plotter, limits_of(plotter), Int(options.tolerance) * 1000) catch e {
-    fail Failure.cannot_fit(match e {
-      TooCoarse(problem) => report.too_coarse(problem, pool, file_names, plotter)
-      TooManyHazards(problem) => report.too_many_hazards(problem, plotter)
-    })
+  tolerance = Int(options.tolerance) * 1000
+  combined = combine(pool, plotter, limits_of(plotter), tolerance, options.area) catch e {
+    fail match e {
+      TooCoarse(problem) =>
+        Failure.cannot_fit(report.too_coarse(problem, pool, file_names, plotter))
+      NothingInside(_) => Failure.bad_input("there's no shared mark inside --area")
+      TooManyHazards(problem) =>
+        Failure.cannot_fit(report.too_many_hazards(problem, plotter, options.area))
+    }
   }
 
   save_output(options, chart_file.encode(combined.chart, plotter)) catch io.Error(e) {

@@ -408,7 +408,7 @@ test "a run that can't keep the rules leaves the output alone" with scenarios {
     )
     expect run_command("combine wrecks -p old -t 10 -o out --replace") == failure(
       1,
-      "there are 501 hazards after merging, and the old plotter holds 500 marks. Combine fewer files, or raise the tolerance",
+      "there are 501 hazards after merging, and the old plotter holds 500 marks. Combine fewer files, or choose an area with --area",
     )
     expect run_command("combine terna havbris -p old -t 0 -o out --replace") == failure(
       1,
@@ -548,5 +548,33 @@ test "Polish and Sámi names reach the old plotter whole" with scenarios {
     ])
     expect run_command("combine vito.wpt -p old -t 25 -o shared.wpt --details")
       == CommandResult { stdout: expected }
+  })
+}
+
+test "an area that's no box, or has no shared mark, is refused" with scenarios {
+  with_tool(() => {
+    command = "combine havbris terna -p old -t 25 -o out --area"
+    refusal = run_command("{command} 67:00N,13:00E,69:00N,15:00E --area 67:50N,13:10E,68:00N")
+    expect refusal.exit_code == 2
+      and refusal.stderr.contains("--area must be SOUTH,WEST,NORTH,EAST")
+
+    // The first box has a private mark and no other.
+    box = each("68:01.5N,13:00E,68:02.5N,15:00E", "60:00N,13:00E,61:00N,15:00E")
+    expect run_command("{command} {box}") == failure(2, "there's no shared mark inside --area")
+    expect read_file_bytes("out") is none
+  })
+}
+
+test "only the hazards inside the area have to fit" with scenarios {
+  with_tool(() => {
+    marks = List.filled_by(708, n => mark("V", :wreck, n * 10))
+    write_chart("wrecks", Chart { marks, routes: [] }, :new)
+    command = "combine wrecks -p old -t 10 -o out --area 68:00N,13:00E"
+    expect run_command("{command},68:05N,15:00E") == failure(
+      1,
+      "in the area there are 501 hazards after merging, and the old plotter holds 500 marks. Combine fewer files, or choose a smaller area with --area",
+    )
+    expect read_file_bytes("out") is none
+    expect run_command("{command},68:04.999N,15:00E").stdout.contains("Wrote 500 marks")
   })
 }

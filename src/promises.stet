@@ -1,21 +1,24 @@
 // What a skipper can count on, judged only from the boats' own charts and the one that's written.
 // Nothing here knows how marks are pooled, merged or fitted.
+import ./area { Bounds, is_inside }
 import ./chart { Chart, Mark, Route, without_repeats }
 import ./names { Wish, is_name_for }
 import ./plotter { Limits, Plotter }
 import ./position { Millimeters, distance }
 
-// Rules 1, 2 and 6. Each mark that may be shared has one of its kind within the tolerance, or else
-// it's no hazard and the plotter is full.
+// Rules 1, 2 and 6. Each shared mark inside the area has one of its kind within the tolerance, or
+// else it's no hazard and the plotter is full.
 pub spec fn keeps_marks(
   written: Chart,
   boats: [Chart],
   limits: Limits,
   tolerance: Millimeters,
+  area: [Bounds],
 ) -> Bool {
   every boat in boats {
     every mark in boat.marks {
       mark.is_private
+        or not is_inside(mark.position, area)
         or any kept in written.marks { is_near(kept, mark, tolerance) }
         or (mark.kind is not :wreck | :snag | :rock and written.marks.size == limits.marks)
     }

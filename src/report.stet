@@ -1,4 +1,5 @@
 // Tells the user what a combine did, or why it couldn't.
+import ./area { Bounds }
 import ./combine { Combined }
 import ./fit { RouteFate, TooManyHazards }
 import ./listing { mark_cells, section }
@@ -19,9 +20,16 @@ pub fn too_coarse(problem: TooCoarse, pool: Pool, file_names: [Text], plotter: P
     + "without moving it {meters(problem.shift)}. A tolerance of 2 m is always enough"
 }
 
-pub fn too_many_hazards(problem: TooManyHazards, plotter: Plotter) -> Text {
-  "there are {problem.hazards.with_commas()} hazards after merging, and the {plotter.name} plotter holds "
-    + "{limits_of(plotter).marks.with_commas()} marks. Combine fewer files, or raise the tolerance"
+pub fn too_many_hazards(problem: TooManyHazards, plotter: Plotter, area: [Bounds]) -> Text {
+  (scope, advice) = if area.is_empty() {
+    ("", "an area")
+  } else {
+    ("in the area ", "a smaller area")
+  }
+
+  "{scope}there are {problem.hazards.with_commas()} hazards after merging, and the {plotter.name} "
+    + "plotter holds {limits_of(plotter).marks.with_commas()} marks. "
+    + "Combine fewer files, or choose {advice} with --area"
 }
 
 // Returns how far one of the pool's marks moved, unless it was left out.
@@ -48,8 +56,8 @@ pub fn summary(pool: Pool, combined: Combined, plotter: Plotter) -> Text {
     + "which holds {limits.marks.with_commas()} and {limits.routes}.\n"
 }
 
-// Lists everything that the boats' files have and the combined file doesn't. It may be passed round
-// with that file, so private marks are only counted, and their routes only numbered.
+// Lists everything that's wanted from the boats' files and isn't in the combined file. It may be
+// passed round with that file, so private marks are only counted, and their routes only numbered.
 pub fn left_out(pool: Pool, combined: Combined, file_names: [Text], limits: Limits) -> Text {
   claim result
     == section("Marks left out for lack of room", mark_rows(pool, combined, file_names))
@@ -66,10 +74,11 @@ pub fn left_out(pool: Pool, combined: Combined, file_names: [Text], limits: Limi
 }
 
 fn mark_rows(pool: Pool, combined: Combined, file_names: [Text]) -> List<List<Text>> {
-  // Each mark that isn't in the chart has a row, and no other does.
-  claim result.size == range_list(0, pool.marks.size).count(index => combined.leaves_out(index))
+  // Each wanted mark that isn't in the chart has a row, and no other does.
+  claim result.size == range_list(0, pool.marks.size)
+    .count(index => combined.wants(index) and combined.leaves_out(index))
   claim every index, pooled in pool.marks {
-    if combined.leaves_out(index) {
+    if combined.wants(index) and combined.leaves_out(index) {
       any row in result {
         row.size > 0
           and file_names.get(pooled.file) == row[0]
@@ -80,7 +89,7 @@ fn mark_rows(pool: Pool, combined: Combined, file_names: [Text]) -> List<List<Te
 
   var rows = List<List<Text>>()
   for index, pooled in pool.marks {
-    if combined.slot_of(index) is none {
+    if combined.wants(index) and combined.slot_of(index) is none {
       rows.push([file_names[pooled.file]] + mark_cells(pooled.mark))
     }
   }
@@ -96,11 +105,12 @@ fn route_rows(
 ) -> List<List<Text>> {
   require combined.route_fates.size == pool.routes.size
 
-  // Each route that isn't in the chart has a row, and no other does.
-  claim result.size == combined.route_fates.count(fate => fate is not :kept | :same_as(_))
+  // Each wanted route that isn't in the chart has a row, and no other does.
+  claim result.size
+    == combined.route_fates.count(fate => fate is not :kept | :same_as(_) | :outside)
   claim every index, pooled in pool.routes {
     fate = combined.route_fates[index]
-    fate is :kept | :same_as(_) or any row in result {
+    fate is :kept | :same_as(_) | :outside or any row in result {
       row.size == 3
         and file_names.get(pooled.file) == row[0]
         and row[1] == pooled.route.name
@@ -156,7 +166,7 @@ fn private_mark_rows(pool: Pool, file_names: [Text]) -> List<List<Text>> {
 
 fn reason_left_out(fate: RouteFate, limits: Limits) -> Text? {
   match fate {
-    :kept | :same_as(_) => none
+    :kept | :same_as(_) | :outside => none
     :goes_nowhere => "it has fewer than two places after merging"
     :too_long => "no room for more than {limits.stops} stops"
     :no_room_for_route => "no room for more than {limits.routes} routes"

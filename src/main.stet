@@ -251,6 +251,7 @@ fn combine_files(files: [cli.File], options: Options) fails Failure {
   }
 
   print(report.summary(pool, combined, plotter))
+  print(report.area_summary(pool, combined, options.area))
   print(report.left_out(pool, combined, file_names, limits_of(plotter)))
   if options.details { print(report.details(pool, combined, file_names)) }
 }

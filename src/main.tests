@@ -578,3 +578,43 @@ test "only the hazards inside the area have to fit" with scenarios {
     expect run_command("{command},68:04.999N,15:00E").stdout.contains("Wrote 500 marks")
   })
 }
+
+test "the report counts what the area left out, and what each route brought" with scenarios {
+  chart = Chart {
+    marks: [
+      mark("Havna", :approach, 0),
+      mark("Flua", :rock, 1500),
+      mark("Vraket", :wreck, 2000),
+      mark("Feltet", :ground, 3000),
+      mark("Langt ute", :rock, 9000),
+      mark("Bukta", :anchorage, -500),
+    ],
+    routes: [
+      route("Til vraket", [0, 2, 0]),
+      route("Til bukta", [0, 5]),
+      route("Til feltet", [0, 3]),
+      route("Ute", [3, 4]),
+    ],
+  }
+
+  expected = """
+    Merged 12 marks into 6 places. The farthest move is 0.1 m.
+    Wrote 5 marks and 3 routes for the old plotter, which holds 500 and 20.
+    Left out 1 place and 2 routes outside the area.
+
+    Area:
+      67°00.000'N 013°00.000'E  68°01.000'N 015°00.000'E  2 places
+      68°00.000'N 013°00.000'E  68°01.000'N 015°00.000'E  1 place
+
+    Brought from outside the area:
+      VRAKET  2 marks, including 2 hazards
+      FELTET  3 marks, including 2 hazards
+
+    """
+  with_tool(() => {
+    write_chart("own", chart, :new)
+    area = "--area 67:00N,13:00E,68:01N,15:00E --area 68:00N,13:00E,68:01N,15:00E"
+    expect run_command("combine own own -p old -t 25 {area} -o out")
+      == CommandResult { stdout: expected }
+  })
+}

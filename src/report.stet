@@ -56,6 +56,47 @@ pub fn summary(pool: Pool, combined: Combined, plotter: Plotter) -> Text {
     + "which holds {limits.marks.with_commas()} and {limits.routes}.\n"
 }
 
+// Says what the area left out, what each of its boxes has, and what the routes brought in.
+pub fn area_summary(pool: Pool, combined: Combined, area: [Bounds]) -> Text {
+  if area.is_empty() { return "" }
+
+  var places = 0
+  for place, each in combined.waters.places {
+    if not each.is_inside and not combined.selection.has(place) { places += 1 }
+  }
+
+  routes = combined.route_fates.count(fate => fate is :outside)
+  "Left out {places.with_noun("place", "places")} and {routes.with_noun("route", "routes")} outside the area.\n"
+    + section("Area", area.map(bounds => box_cells(bounds, pool, combined)))
+    + section("Brought from outside the area", brought_rows(combined))
+}
+
+fn box_cells(bounds: Bounds, pool: Pool, combined: Combined) -> List<Text> {
+  var places = Set<Size>()
+  for index, pooled in pool.marks {
+    if bounds.has(pooled.mark.position) { places.add(combined.merged.place_of[index]) }
+  }
+
+  ["{bounds.southwest()}", "{bounds.northeast()}", places.size.with_noun("place", "places")]
+}
+
+fn brought_rows(combined: Combined) -> List<List<Text>> {
+  var rows = List<List<Text>>()
+  for route in combined.chart.routes {
+    places = combined.waters.brought_by(route.stops.map(slot => combined.selection.places[slot]))
+    hazards = places.count(place => combined.waters.places[place].kind.is_hazard)
+    if not places.is_empty() {
+      rows.push([route.name, marks_and_hazards(places.size, hazards)])
+    }
+  }
+
+  rows
+}
+
+fn marks_and_hazards(marks: Size, hazards: Size) -> Text {
+  "{marks.with_noun("mark", "marks")}, including {hazards.with_noun("hazard", "hazards")}"
+}
+
 // Lists everything that's wanted from the boats' files and isn't in the combined file. It may be
 // passed round with that file, so private marks are only counted, and their routes only numbered.
 pub fn left_out(pool: Pool, combined: Combined, file_names: [Text], limits: Limits) -> Text {
@@ -153,11 +194,7 @@ fn private_mark_rows(pool: Pool, file_names: [Text]) -> List<List<Text>> {
   var rows = List<List<Text>>()
   for file, withheld in pool.withheld {
     if withheld.marks > 0 {
-      hazards = withheld.hazards.with_noun("hazard", "hazards")
-      rows.push([
-        file_names[file],
-        "{withheld.marks.with_noun("mark", "marks")}, including {hazards}",
-      ])
+      rows.push([file_names[file], marks_and_hazards(withheld.marks, withheld.hazards)])
     }
   }
 

@@ -46,6 +46,13 @@ pub fn Waters.hazards_near(self, from: Size, to: Size) -> List<Size> {
   @lookout.near(@places[from].position, @places[to].position).map(at => @outside_hazards[at])
 }
 
+// Returns the places outside the area that a route needs.
+pub fn Waters.brought_by(self, stops: [Size]) -> Set<Size> {
+  var brought = Set.of(stops.filter(stop => not @places[stop].is_inside))
+  for leg in 1..stops.size { brought.extend(@hazards_near(stops[leg - 1], stops[leg])) }
+  brought
+}
+
 // A route needs its stops, and the hazards that are found near its legs.
 pub spec fn Waters.needs(self, stops: [Size], place: Int) -> Bool {
   is_on(place, stops)

@@ -251,6 +251,30 @@ test "nothing that a run prints or saves depends on a private mark's name or pos
   })
 }
 
+// The area ends between the private wrecks' positions, or else it holds nothing but some of them.
+test "with an area, nothing that a run prints or saves depends on where a private mark lies" (
+  secrets: List<(Secret, Offset)>,
+  plotter: Plotter,
+  is_refused: Bool,
+) with scenarios {
+  one = secrets.map(((secret, _)) => secret)
+  other = secrets.map(((secret, offset)) => Secret { ..secret, offset })
+  area = if is_refused {
+    "67:00N,13:00E,67:59.999N,15:00E"
+  } else {
+    "68:00.015N,13:00E,68:01.002N,15:00E"
+  }
+
+  command = "combine own terna -p {plotter.name} -t 25 --area {area} -o out --details --replace"
+  with_tool(() => {
+    write_chart("own", havbris_with(one), :new)
+    first = (run_command(command), read_file_bytes("out"))
+    write_chart("own", havbris_with(other), :new)
+    expect (run_command(command), read_file_bytes("out")) == first
+    expect first.0.exit_code == if is_refused { 2 } else { 0 }
+  })
+}
+
 // The private marks come first, where they would give their places a name and a position.
 fn havbris_with(secrets: [Secret]) -> Chart {
   private = secrets.map(secret => {

@@ -1,4 +1,5 @@
 // The shortest line over the ellipsoid between two stops, and how far a point is from it.
+import arrays
 import math { pi }
 import vectors { Vec3 }
 import ./position {
@@ -7,15 +8,26 @@ import ./position {
 
 const flattening: F64 = 1.0 - (1.0 - eccentricity_squared).sqrt()
 
-// Up to this length, a leg stays within 0.7 m of the plane through its ends and the Earth's center,
-// and within `stretch_height` above or below the level of their midpoint.
-const longest_stretch = 100_000_000.0
-const stretch_height = 400_000.0
+// Up to this length, a leg stays within 0.7 m of the plane through its ends and the Earth's center.
+const longest_flat = 100_000_000.0
 
-// A piece of a leg, as an upright rectangle that holds it. `ahead`, `aside` and `up` are its axes.
-pub type Stretch { middle: Point, half_length: F64, ahead: Point, aside: Point, up: Point }
+// Up to this one, it bows out of that plane by at most 170 m, and a cubic gives that to 0.3 m.
+const longest_stretch = 1_600_000_000.0
 
-fn Stretch.between(start: Point, end: Point) -> Stretch {
+// A piece of a leg. `ahead` and `up` span its plane, and `aside` is square to them.
+pub type Stretch {
+  start: Point,
+  end: Point,
+  middle: Point,
+  half_length: F64,
+  ahead: Point,
+  aside: Point,
+  up: Point,
+  bow: F64 = 0.0,   // How far aside of the plane the leg is at the middle,
+  skew: F64 = 0.0,  // and how that leans toward the end.
+}
+
+fn Stretch.flat(start: Point, end: Point) -> Stretch {
   middle = start.mix(end, 0.5)
   chord = end - start
   up = middle.normalize() else panic("a stretch is far from the Earth's center")
@@ -29,34 +41,69 @@ fn Stretch.between(start: Point, end: Point) -> Stretch {
 
   aside = sideways else panic("a stretch isn't upright")
   ahead = aside.cross(up)
-  Stretch { middle, half_length: chord.dot(ahead).abs() / 2.0, ahead, aside, up }
+  Stretch { start, end, middle, half_length: chord.dot(ahead).abs() / 2.0, ahead, aside, up }
 }
 
-// Is the point within `reach` millimeters? For a point on the sea nearby, that's right to a meter.
+// Returns the stretch bent to pass through two more of the leg's points.
+fn Stretch.through(self, early: Point, late: Point) -> Stretch {
+  (early_share, early_bow) = @bow_to(early)
+  (late_share, late_bow) = @bow_to(late)
+  skew = (late_bow - early_bow) / (late_share - early_share)
+  Stretch { ..self, bow: early_bow - skew * early_share, skew }
+}
+
+// Returns the point's share of the way, from -1 to 1, and the even bow that would reach it.
+fn Stretch.bow_to(self, point: Point) -> (F64, F64) {
+  share = (point - @middle).dot(@ahead) / @half_length
+  (share, (point - @middle).dot(@aside) / (1.0 - share * share))
+}
+
+// The stretch lies in a box that goes this far to each side of its middle, and up and down.
+fn Stretch.half_width(self) -> F64 { @bow.abs() + @skew.abs() }
+fn Stretch.half_height(self) -> F64 { @half_length / 10.0 }
+
+// Is this point of the sea within `reach` millimeters? For a short reach, that's right to a meter.
 pub fn Stretch.is_within(self, reach: F64, point: Point) -> Bool {
   offset = point - @middle
   aside = offset.dot(@aside)
+  if aside.abs() > reach + @half_width() { return false }
+
+  ahead = offset.dot(@ahead)
+  if ahead.abs() >= @half_length {
+    return min((point - @start).length(), (point - @end).length()) <= reach
+  }
+
+  share = ahead / @half_length
+  (aside - (1.0 - share * share) * (@bow + @skew * share)).abs() <= reach
+    and offset.dot(@up).abs() <= reach + @half_height()
+}
+
+// If this is false, no part of the stretch is within `reach` of the point, which can be anywhere.
+pub fn Stretch.may_be_within(self, reach: F64, point: Point) -> Bool {
+  offset = point - @middle
+  aside = max(offset.dot(@aside).abs() - @half_width(), 0.0)
   beyond = max(offset.dot(@ahead).abs() - @half_length, 0.0)
-  above = max(offset.dot(@up).abs() - stretch_height, 0.0)
+  above = max(offset.dot(@up).abs() - @half_height(), 0.0)
   aside * aside + beyond * beyond + above * above <= reach * reach
 }
 
 // Cuts the leg into stretches, in order.
 pub fn stretches(from: Position, to: Position) -> List<Stretch> {
   var start = from.point(), found = List<Stretch>()
-  end = to.point()
-  if (end - start).length() > longest_stretch {
-    circle = Circle.joining(from, to)
-    count = (circle.length * equator_radius / longest_stretch).ceil().to_int()
-      else panic("the Earth is finite")
-    for step in 1..count {
-      next = circle.point_at(circle.length * F64(step) / F64(count), radians(from.longitude))
-      found.push(Stretch.between(start, next))
-      start = next
-    }
+  if (to.point() - start).length() <= longest_flat { return [Stretch.flat(start, to.point())] }
+
+  circle = Circle.joining(from, to)
+  count = (circle.length * equator_radius / longest_stretch).ceil().to_int()
+    else panic("the Earth is finite")
+  for step in 0..count {
+    [early, late, end] = arrays.map([0.3, 0.7, 1.0], share => {
+      circle.point_at(circle.length * (F64(step) + share) / F64(count), radians(from.longitude))
+    })
+
+    found.push(Stretch.flat(start, end).through(early, late))
+    start = end
   }
 
-  found.push(Stretch.between(start, end))
   found
 }
 

@@ -60,6 +60,7 @@ fn Boat.position(self) -> Position {
 // Points that are 500 m from the leg in this direction are told from those at 499 m and 501 m.
 fn check_edge(leg: [Stretch], boat: Boat) {
   expect leg.any(stretch => stretch.is_within(500_000.0, boat.sailed(499.0).point))
+  expect leg.any(stretch => stretch.may_be_within(1000.0, boat.point))
   expect not leg.any(stretch => stretch.is_within(500_000.0, boat.sailed(501.0).point))
 }
 
@@ -85,7 +86,7 @@ table Length | meters: F64 {
   fjord      | 20_000.0
   stretch    | 100_000.0
   longer     | 100_100.0
-  coast      | 1_490_000.0
+  coast      | 1_599_000.0
   ocean      | 9_000_000.0
   far_side   | 19_500_000.0
   opposite   | 19_965_000.0
@@ -108,7 +109,12 @@ test "the equator, the date line and the poles are no obstacle" {
 test "stops on opposite sides of the Earth are joined by an unbroken line that's no detour" {
   latitude = each(0.0, 30.0, -68.0, 90.0)
   to = at(each(0.0, 0.0000001, 0.01) - latitude, each(179.0, 179.4, 179.7, -179.99, 180.0))
-  lengths = stretches(at(latitude, 0.0), to).map(stretch => 2.0 * stretch.half_length)
+  leg = stretches(at(latitude, 0.0), to)
+  expect (leg[leg.size - 1].end - to.point()).length() < 10.0
+
+  circle = Circle.joining(at(latitude, 0.0), to)
+  points = List.filled_by(202, step => circle.point_at(circle.length * F64(step) / 201.0, 0.0))
+  lengths = List.filled_by(201, step => (points[step + 1] - points[step]).length())
   expect lengths.all(length => 99_000_000.0 < length <= 100_000_000.0)
   expect lengths.sum() < 20_003_931_459.0
 }

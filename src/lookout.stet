@@ -6,7 +6,7 @@ import ./position { Point, Position }
 // All within 500 m has to be found, and nothing beyond 505 m. A stretch measures to a meter.
 const reach = 502_000.0
 
-const leaf_size = 16
+const leaf_size = 40
 
 // `index` is its place among the positions that were given.
 data Spot { point: Point, index: Size }
@@ -56,7 +56,7 @@ pub fn Lookout.near(self, from: Position, to: Position) -> List<Size> {
   for stretch in stretches(from, to) {
     var at = 0
     while @balls.get(at) is some(ball) {
-      if not stretch.is_within(reach + ball.radius, ball.center) {
+      if not stretch.may_be_within(reach + ball.radius, ball.center) {
         at = ball.next
         continue
       }

@@ -1,5 +1,6 @@
 // Decides what gets the plotter's room: first every hazard inside the area, then the wanted routes
 // with all that they need, and then the other places inside.
+import parallel
 import ./chart { Route }
 import ./plotter { Limits }
 import ./waters { Candidate, Waters, is_on }
@@ -191,6 +192,7 @@ fn Selection.add_routes(
   }
 
   var fates = List<RouteFate>(), kept = Map<List<Size>, Size>()
+  var next_to_try = 0  // No route before this one has room for its marks.
   for index, route in routes {
     invariant fates.size == index and @slot_of.size == waters.places.size
     invariant kept.size == fates.count(fate => fate is :kept)
@@ -214,7 +216,7 @@ fn Selection.add_routes(
       fates.push(:too_long)
     } else if kept.size >= limits.routes {
       fates.push(:no_room_for_route)
-    } else if @add_route(route.stops, waters, limits.marks) {
+    } else if index >= next_to_try and @add_route(route.stops, waters, limits.marks) {
       kept[route.stops] = index
       fates.push(:kept)
     } else {
@@ -224,10 +226,23 @@ fn Selection.add_routes(
         place => is_taken(place, fates, routes, waters) or waters.needs(route.stops, place),
       )
       fates.push(:no_room_for_marks)
+      if index >= next_to_try {
+        next_to_try = index + 1 + @count_without_room(routes[index + 1..], waters, limits)
+      }
     }
   }
 
   fates
+}
+
+// Returns how many routes come before the first one that could be added. Once one route has failed,
+// thousands more may, each after a long search, so this uses all cores.
+fn Selection.count_without_room(self, routes: [Route], waters: Waters, limits: Limits) -> Size {
+  parallel.find_where(routes, route => {
+    waters.wants(route.stops)
+      and 2 <= route.stops.size <= limits.stops
+      and @places.size + @missing_for(route.stops, waters, limits.marks).size <= limits.marks
+  }) else routes.size
 }
 
 // Adds the stops and then the hazards near the legs, or else returns false and adds nothing.
@@ -261,8 +276,8 @@ fn Selection.add_route(edit self, stops: [Size], waters: Waters, room: Size) -> 
   true
 }
 
-// Returns the places that a route needs and the selection lacks. Thousands of routes may be tried
-// for the last of the room, so it stops looking as soon as they're too many.
+// Returns the places that a route needs and the selection lacks. It stops looking as soon as
+// they're too many for the room.
 fn Selection.missing_for(self, stops: [Size], waters: Waters, room: Size) -> List<Size> {
   var missing = Set.of(stops.filter(place => not @has(place)))
   for leg in 1..stops.size {

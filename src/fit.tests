@@ -110,3 +110,13 @@ test "a route with no place inside isn't wanted, whatever else is wrong with it"
 test "with no area, a route with no stops is still left out for going nowhere" {
   expect fit(waters_of([:turn]), [route("none", [])], room_for(9)).route_fates == [:goes_nowhere]
 }
+
+test "routes that don't fit don't stop a later one that does, however many they are" {
+  waters = coast([(:turn, 0), (:turn, 1000), (:rock, 500), (:turn, 100), (:turn, 2000)])
+  count = each(1, 2, 3000)
+  routes = List.filled(count, route("far", [0, 1]))
+    + [route("outside", [1, 4]), route("near", [0, 3]), route("far", [1, 0]), route("back", [3, 0])]
+  fates = fit(waters, routes, room_for(2)).route_fates
+  expect fates[..count].all(fate => fate is :no_room_for_marks)
+  expect fates[count..] == [:outside, :kept, :no_room_for_marks, :kept]
+}

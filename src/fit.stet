@@ -205,6 +205,11 @@ fn Selection.add_routes(
     }
 
     invariant every at, fate in fates { is_due(fate, fates[..at], routes, waters, limits) }
+    invariant next_to_try <= routes.size and every at in index..next_to_try {
+      if is_eligible(routes[at], waters, limits) {
+        lacks_room(self, routes[at].stops, waters, limits.marks)
+      }
+    }
 
     if not waters.wants(route.stops) {
       fates.push(:outside)
@@ -238,56 +243,104 @@ fn Selection.add_routes(
 // Returns how many routes come before the first one that could be added. Once one route has failed,
 // thousands more may, each after a long search, so this uses all cores.
 fn Selection.count_without_room(self, routes: [Route], waters: Waters, limits: Limits) -> Size {
+  claim result <= routes.size and every at in 0..result {
+    if is_eligible(routes[at], waters, limits) {
+      lacks_room(self, routes[at].stops, waters, limits.marks)
+    }
+  }
+
   parallel.find_where(routes, route => {
-    waters.wants(route.stops)
-      and 2 <= route.stops.size <= limits.stops
-      and @places.size + @missing_for(route.stops, waters, limits.marks).size <= limits.marks
+    is_eligible(route, waters, limits) and @refusal_of(route.stops, waters, limits.marks) is none
   }) else routes.size
 }
 
-// Adds the stops and then the hazards near the legs, or else returns false and adds nothing.
+// The refusal is the `some` here, since a proof learns nothing from a none inside a search.
+fn Selection.refusal_of(self, stops: [Size], waters: Waters, room: Size) -> RouteFate? {
+  claim if result is not none { lacks_room(self, stops, waters, room) }
+
+  if @missing_for(stops, waters, room) is none { :no_room_for_marks } else { none }
+}
+
+fn is_eligible(route: Route, waters: Waters, limits: Limits) -> Bool {
+  waters.wants(route.stops) and 2 <= route.stops.size <= limits.stops
+}
+
+spec fn lacks_room(selection: Selection, stops: [Size], waters: Waters, room: Size) -> Bool {
+  range_list(0, selection.slot_of.size)
+      .count(place => is_on(place, selection.places) or waters.needs(stops, place))
+    > room
+}
+
+// Adds all that a route needs, or else returns false and adds none of it.
 fn Selection.add_route(edit self, stops: [Size], waters: Waters, room: Size) -> Bool {
   claim keeps_all(self, old self)
   claim if result {
     @places.size <= room and has_all_for(stops, self, waters)
   } else {
-    self == old self
-      and range_list(0, @slot_of.size)
-          .count(place => is_on(place, @places) or waters.needs(stops, place))
-        > room
+    self == old self and lacks_room(self, stops, waters, room)
   }
 
   claim every place in 0..@slot_of.size {
     if @has(place) { (old self).has(place) or waters.needs(stops, place) }
   }
 
-  missing = @missing_for(stops, waters, room)
-  if @places.size + missing.size > room {
-    proof distinct_places_are_counted(
-      @places + missing,
-      @slot_of.size,
-      place => is_on(place, @places) or waters.needs(stops, place),
-    )
-    return false
+  missing = @missing_for(stops, waters, room) else return false
+  for done, place in missing {
+    invariant every added in missing[..done] { added < @slot_of.size and @has(added) }
+
+    @add(place)
   }
 
-  for stop in stops { @add(stop) }
-  for place in missing.sorted() { @add(place) }
   true
 }
 
-// Returns the places that a route needs and the selection lacks. It stops looking as soon as
-// they're too many for the room.
-fn Selection.missing_for(self, stops: [Size], waters: Waters, room: Size) -> List<Size> {
-  var missing = Set.of(stops.filter(place => not @has(place)))
-  for leg in 1..stops.size {
-    if @places.size + missing.size > room { break }
-    for hazard in waters.hazards_near(stops[leg - 1], stops[leg]) {
-      if not @has(hazard) { missing.add(hazard) }
-    }
+// Returns the places that a route needs and the selection lacks: its stops, and then its hazards in
+// the order given. Returns none as soon as they're too many for the room.
+fn Selection.missing_for(self, stops: [Size], waters: Waters, room: Size) -> List<Size>? {
+  claim if result is some(found) {
+    @places.size + found.size <= room
+      and (every place in found { waters.needs(stops, place) })
+      and (every stop in stops { is_on(stop, @places) or found.has(stop) })
+      and every leg in 1..stops.size {
+        every hazard in waters.hazards_near(stops[leg - 1], stops[leg]) {
+          is_on(hazard, @places) or found.has(hazard)
+        }
+      }
+  } else {
+    lacks_room(self, stops, waters, room)
   }
 
-  missing.keys()
+  var missing = Set.of(stops.filter(place => not @has(place)))
+  stop_count = missing.size
+  for leg in 1..stops.size {
+    invariant every place in missing {
+      place < @slot_of.size and not @has(place) and waters.needs(stops, place)
+    }
+
+    invariant every stop in stops { is_on(stop, @places) or missing.has(stop) }
+    invariant every done in 1..leg {
+      every hazard in waters.hazards_near(stops[done - 1], stops[done]) {
+        is_on(hazard, @places) or missing.has(hazard)
+      }
+    }
+
+    if @places.size + missing.size > room { break }
+    missing.extend(waters.hazards_near(stops[leg - 1], stops[leg]).filter(place => not @has(place)))
+  }
+
+  places = missing.keys()
+  if @places.size + places.size > room {
+    proof distinct_places_are_counted(
+      @places + places,
+      @slot_of.size,
+      place => is_on(place, @places) or waters.needs(stops, place),
+    )
+    return none
+  }
+
+  ordered = places[..stop_count] + places[stop_count..].sorted()
+  prove every place in places { ordered.has(place) }
+  ordered
 }
 
 // Adds places in the given order for as long as there's room.

@@ -263,7 +263,6 @@ fn candidates(marks: [PooledMark], merged: Merged, area: [Bounds]) -> List<Candi
   var files = List.filled(merged.places.size, Set<Size>())
   var are_inside = List.filled(merged.places.size, false)
   for index, pooled in marks {
-    invariant are_inside.size == merged.places.size and files.size == merged.places.size
     invariant every at, found in are_inside {
       found == any earlier in 0..index {
         merged.place_of.get(earlier) == at and is_inside(marks[earlier].mark.position, area)

@@ -42,6 +42,7 @@ Routes:
 - `--replace` lets that file be replaced, unless it's a plotter's file with a private mark, or can't
   be read to find out. **A boat's file that has no private marks and isn't an input is replaced like
   any other.** So is a damaged file, whatever it once held.
+- `--area` keeps to one stretch of sea, as shown below.
 - `--details` also lists what each kept mark and route is now called, and how far each mark moved.
 
 Put the most trusted file first, since the first mark of a place gives it its position and name.
@@ -56,31 +57,71 @@ is the second that `show` lists for that file.
 | Exit code | Meaning |
 |-|-|
 | 0 | The file was written, even if some things were left out. |
-| 1 | Nothing was written: the hazards don't fit, or the plotter's units can't meet the tolerance. |
-| 2 | Nothing was written: an option is wrong, an input is missing or damaged, or `--out` mustn't be replaced. |
+| 1 | Nothing was written: the hazards don't fit (try `--area`, or a smaller one), or the plotter's units can't meet the tolerance. |
+| 2 | Nothing was written: an option is wrong, an input is missing or damaged, the area has no shared mark, or `--out` mustn't be replaced. |
 | 3 | The file or the report couldn't be written. |
+
+## One stretch of sea
+
+If the fleet has more hazards than your plotter holds, choose your waters with
+`--area SOUTH,WEST,NORTH,EAST`:
+
+```text
+$ out/plotmerge combine examples/havbris.wpt examples/terna.wpt -p old -t 25 --area 68:08N,14:33E,68:11.5N,14:40E -o home.wpt
+Merged 10 marks into 7 places. The farthest move is 8.9 m.
+Wrote 4 marks and 1 route for the old plotter, which holds 500 and 20.
+Left out 3 places and 2 routes outside the area.
+
+Area:
+  68°08.000'N 014°33.000'E  68°11.500'N 014°40.000'E  1 place
+
+Brought from outside the area:
+  HØLA  3 marks, including 1 hazard
+
+Routes left out:
+  examples/havbris.wpt  route 2  it uses a private mark
+
+Withheld as private:
+  examples/havbris.wpt  1 mark, including 0 hazards
+```
+
+Each edge is degrees, a colon, two-digit minutes with up to three decimals, and N, S, E or W. A box
+includes its edges, runs east from WEST, even across 180°, and is at most 180° wide. Repeat `--area`
+to make one area of several boxes.
+
+The hazards inside get room first. Then each route with a place inside comes whole, with every hazard
+within 500 m of its legs, or else it's listed as left out. The other places inside share the rest.
+
+**Outside the area, the plotter shows only the routes and their nearby hazards. Sea that looks empty
+there may not be clear.** What's left out there is counted, and isn't listed. The 500 m are measured
+between positions as written, so a hazard that a boat put nearer can be missing if merging moved it or
+the route. Keep the tolerance small.
 
 ## How sure it is
 
 **Proved,** from the command line and the bytes of the files that it names, to the bytes that are
 saved. src/promises.stet states the main rules, and the top of src/main.stet ties them to the run.
-- Each shared mark has a mark of its kind in the new file, within your tolerance of where its boat
-  put it. The only exception is one that's no hazard, when the plotter is full.
+- Each shared mark inside your area has a mark of its kind in the new file, within your tolerance of
+  where its boat put it. The only exception is one that's no hazard, when the plotter is full. With no
+  `--area`, every mark is inside.
+- Each route in the new file comes with all the hazards that were found near its legs. No other place
+  outside the area is written, apart from those routes' stops. Finding the hazards is only tested.
 - Each mark in the new file takes its kind, its rounded position and its name from one mark that
   isn't private: the first that it stands for. The name is that mark's, shortened, perhaps with a #
   and a number.
 - Marks of one kind at the very same position are merged into one place.
 - Each route in the new file is one of the boats' routes that has no private mark, and is named
   after it in the same way. It visits all of that route's stops in order, each within the tolerance.
-- Every route without a private mark is in the new file, once merged, unless it has fewer than two
-  places or too many stops, or the hazards and the earlier routes have left no room for it.
+- Every wanted route without a private mark is in the new file, once merged, unless it has fewer than
+  two places or too many stops, or the hazards inside and the earlier routes have left no room for it
+  and its hazards. No route that isn't wanted is there.
 - The new file has no more marks, routes or stops than the plotter holds. No two marks, or two
   routes, have the same name.
 - Merging and fitting refuse only if the plotter's units can't store a mark within the tolerance,
-  or the hazards don't fit after merging.
-- The report's tables have a row, with the file and the name, for each shared mark and each route
-  that was left out. A route that uses a private mark has its number there, and not its name. A
-  combine that exits with 0 has saved its file and printed those tables.
+  the area has no shared mark, or the hazards inside don't fit after merging.
+- The report's tables have a row, with the file and the name, for each shared mark of a place inside,
+  and each wanted route, that was left out. A route that uses a private mark has its number there,
+  and not its name. A combine that exits with 0 has saved its file and printed those tables.
 - Nothing else is saved, and only `--out` is written, after each input was found to be another file.
   It's never the file or pipe that the report goes to.
 - The save either takes a name that's free, or comes after a look at what's there. If that's an
@@ -92,6 +133,10 @@ files' bytes and whether two paths are one file, and they use these parts, which
 - What a file's bytes mean, and each plotter's units and limits. A second reader and writer checks
   them, on ten full files at once.
 - The measure of distance, which is compared with Vincenty's formula, and the rounding to units.
+- How `--area` is read, which positions a box has, and that a route is wanted if it has a place inside.
+- The search for hazards near a leg, which finds all within 500 m and none beyond 505 m. Its measure
+  is compared with a simulated boat's, on legs up to half way round the Earth. Whole runs are compared
+  with a plain model, and checked on thirty full files.
 - How a name is spelled and shortened, that it keeps its numbers, and which names count as the same.
 - How the report's rows become text. Tests read it back, and match each row to the boats' files and
   the new one, for small generated fleets and for ten full files.
@@ -99,7 +144,9 @@ files' bytes and whether two paths are one file, and they use these parts, which
 **Also only tested:**
 - That other marks which could merge do, and which marks get the room that hazards and routes leave.
 - Which of the names that clash gets a number.
-- The report's summary, its count of private marks, the words of its reasons, and `--details`.
+- The order of the marks in the new file.
+- The report's summary, its counts for the area and of private marks, the words of its reasons, and
+  `--details`.
 - That nothing printed depends on a private mark's name or position, or on the name of a route that
   uses one.
 - That a link to an input is refused, and that a crash leaves the old output or the new one.

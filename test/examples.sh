@@ -1,5 +1,5 @@
 #!/bin/sh
-# Runs README.md's example through the built program, $PROGRAM. It starts in an empty folder.
+# Runs README.md's examples through the built program, $PROGRAM. It starts in an empty folder.
 set -eu
 
 project=$(dirname "$0")/..
@@ -9,6 +9,8 @@ diff -r examples "$project/examples"
 
 "$PROGRAM" combine examples/havbris.wpt examples/terna.wpt -p old -t 25 -o shared.wpt > printed
 "$PROGRAM" show shared.wpt >> printed
+"$PROGRAM" combine examples/havbris.wpt examples/terna.wpt -p old -t 25 \
+  --area 68:08N,14:33E,68:11.5N,14:40E -o home.wpt >> printed
 
-# The README's text block, without its commands.
+# The README's text blocks, without their commands.
 sed -n '/^```text$/,/^```$/p' "$project/README.md" | grep -v -e '^```' -e '^\$ ' | diff - printed

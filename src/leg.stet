@@ -1,5 +1,4 @@
 // The shortest line over the ellipsoid between two stops, and how far a point is from it.
-import arrays
 import math { pi }
 import vectors { Vec3 }
 import ./position {
@@ -95,11 +94,12 @@ pub fn stretches(from: Position, to: Position) -> List<Stretch> {
   circle = Circle.joining(from, to)
   count = (circle.length * equator_radius / longest_stretch).ceil().to_int()
     else panic("the Earth is finite")
+  arc = circle.length / F64(count)
+  longitude = radians(from.longitude)
   for step in 0..count {
-    [early, late, end] = arrays.map([0.3, 0.7, 1.0], share => {
-      circle.point_at(circle.length * (F64(step) + share) / F64(count), radians(from.longitude))
-    })
-
+    early = circle.point_at(arc * (F64(step) + 0.3), longitude)
+    late = circle.point_at(arc * (F64(step) + 0.7), longitude)
+    end = circle.point_at(arc * F64(step + 1), longitude)
     found.push(Stretch.flat(start, end).through(early, late))
     start = end
   }

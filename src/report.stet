@@ -66,7 +66,8 @@ pub fn area_summary(pool: Pool, combined: Combined, area: [Bounds]) -> Text {
   }
 
   routes = combined.route_fates.count(fate => fate is :outside)
-  "Left out {places.with_noun("place", "places")} and {routes.with_noun("route", "routes")} outside the area.\n"
+  "Left out {places.with_noun("place", "places")} and {routes.with_noun("route", "routes")} "
+    + "outside the area.\n"
     + section("Area", area.map(bounds => box_cells(bounds, pool, combined)))
     + section("Brought from outside the area", brought_rows(combined))
 }

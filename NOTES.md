@@ -1,9 +1,10 @@
 # Notes
 
 ## Open questions about the spec
-- **Should a hazard also come with a route if only its boat's own position is within 500 m?** We
-  assume not, since distances are measured between positions as written. But merging can move a mark
-  by the tolerance, so with `-t 100`, a wreck that one boat put 420 m from a leg may be left out.
+- **What should `--spare` do when the marks that got room last are hazards, or a route's?** The ticket
+  has them give way, but rules 2 and 3 come first. We assume that a route is left out whole and listed,
+  and that there's no file if the hazards inside don't leave the room. Would you rather be refused
+  than lose a route?
 
 ## Rules that must always hold
 1. No mark ends up farther than my tolerance from where its boat put it, however many marks merge,
@@ -16,10 +17,12 @@
 5. The plotter can load the file: it's within the plotter's limits, and no two marks, or two routes,
    have the same name.
 6. Nothing that I asked for is left out for lack of room without my being told, or while there's
-   still room for it.
+   still room for it, beyond what I keep free with `--spare`.
 7. No file of mine is replaced unless I said `--replace`. An input never is, and nor is a plotter's
    file with a private mark. I never get half a file.
 8. Nothing outside my area takes room, unless a route in the file needs it.
+9. A file written with `--spare N` has room for at least N more marks, and the report says truly how
+   many.
 
 ## Other rules
 Privacy
@@ -50,6 +53,8 @@ Area
 - A wanted route needs its stops, and every hazard within 500 m of a leg, between positions as
   written. It takes none beyond 505 m. A leg is the shortest line on WGS 84. Stops on opposite sides
   of the Earth can have several, and then one of them is used.
+- A boat's own position doesn't count toward the 500 m. So with `-t 100`, a wreck that one boat put
+  420 m from a leg can merge into a place that's out of reach, and be left out.
 - Routes that aren't wanted, and outside places that aren't written, are counted and never listed.
   That includes the outside stops of a wanted route that was left out.
 - Private marks and their routes are reported wherever they lie, and are in none of the area's counts.
@@ -71,6 +76,12 @@ Room
 - The rest goes to the harbor approaches, anchorages, fishing grounds and then turning points inside.
   Within a kind, a place that more files have comes first, and then the order given.
 - The file has its marks in the order that they got room, with new ids.
+- `--spare N` gives out room as if the plotter held N fewer marks. So the marks that got room last give
+  way, and only as many as it takes. If that reaches a route's marks, the route goes whole, and what
+  room it leaves goes to later routes and other places, even ones that had none without `--spare`.
+- N is a whole number, from 0 to one less than the marks that the plotter holds. Any other is refused
+  before a file is read.
+- Whenever `--spare` is given, even as 0, the report's third line has the room that's really left.
 
 Saving
 - A file that mustn't be replaced is refused after the inputs are read, and before they're merged.

@@ -9,7 +9,7 @@ import ./combine { NothingInside, combine }
 import ./fit { TooManyHazards }
 import ./listing
 import ./merge { TooCoarse }
-import ./plotter { Plotter, limits_of }
+import ./plotter { Limits, Plotter, limits_of }
 import ./pool { Pool }
 import ./promises { has_only_shared_marks, has_only_whole_routes, keeps_marks }
 import ./report
@@ -43,10 +43,13 @@ data Options {
   plotter: Plotter,    // the plotter that will load the file
   tolerance: u32,      // the farthest that a mark may move, in whole meters
   area: List<Bounds>,  // keep to this box, as in 67:50N,13:00E,68:10.5N,14:30E
+  spare: Size?,        // leave room on the plotter for at least N more marks
   out: cli.File,       // the file to write
   replace: Bool,       // replace that file if it exists, unless it has private marks
   details: Bool,       // also list each kept mark's new name, and how far it moved
 }
+  where (spare else 0) < limits_of(plotter).marks,
+    "--spare must be less than the marks that the plotter holds: 500 for old, and 20,000 for new"
 
 Command is cli.Cli
 
@@ -54,7 +57,14 @@ Options is cli.Cli {
   plotter as "-p --plotter",
   tolerance as "-t --tolerance METERS",
   area as "--area SOUTH,WEST,NORTH,EAST",
+  spare as "--spare N",
   out as "-o --out"
+}
+
+// The file is made as if the plotter didn't have the spare slots.
+fn Options.limits(self) -> Limits {
+  full = limits_of(@plotter)
+  Limits { ..full, marks: full.marks - (@spare else 0) }
 }
 
 // The ways that a run can fail. Each one holds the message for the user.
@@ -86,7 +96,7 @@ spec fn is_combination(bytes: [u8], files: [cli.File], options: Options) -> Bool
   any combine(pool, plotter, limits, tolerance, area) returned combined {
     were_read(pool.charts, files)
       and plotter == options.plotter
-      and limits == limits_of(plotter)
+      and limits == options.limits()
       and tolerance == 1000 * options.tolerance
       and area == options.area
       and chart_file.decode(bytes) == ChartFile { plotter, chart: combined.chart }
@@ -234,9 +244,10 @@ fn combine_files(files: [cli.File], options: Options) fails Failure {
   pool = read_pool(files, options.out)
   refuse_protected_file(options)
   plotter = options.plotter
+  limits = options.limits()
   file_names = names_of(files)
   tolerance = Int(options.tolerance) * 1000
-  combined = combine(pool, plotter, limits_of(plotter), tolerance, options.area) catch e {
+  combined = combine(pool, plotter, limits, tolerance, options.area) catch e {
     fail match e {
       TooCoarse(problem) =>
         Failure.cannot_fit(report.too_coarse(problem, pool, file_names, plotter))
@@ -252,7 +263,7 @@ fn combine_files(files: [cli.File], options: Options) fails Failure {
 
   print(report.summary(pool, combined, plotter))
   print(report.area_summary(pool, combined, options.area))
-  print(report.left_out(pool, combined, file_names, limits_of(plotter)))
+  print(report.left_out(pool, combined, file_names, limits))
   if options.details { print(report.details(pool, combined, file_names)) }
 }
 

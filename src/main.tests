@@ -825,3 +825,95 @@ test "a route whose stops fit but whose hazards don't is left out" with scenario
     expect read_file_bytes("all.wpt") is none
   })
 }
+
+test "--spare is a whole number that's less than the marks that the plotter holds" with scenarios {
+  with_tool(() => {
+    options = each(
+      "-p old --spare 500",
+      "-p new --spare 20000",
+      "-p new --spare 99999999999999999999",
+      "-p old --spare -1",
+      "-p old --spare 2.5",
+      "-p old --spare many",
+      "-p old --spare=",
+      "-p old --spare",
+    )
+
+    refusal = run_command("combine terna -t 25 -o out {options}")
+    expect refusal.exit_code == 2 and refusal.stdout == "" and refusal.stderr.contains("--spare")
+    expect read_file_bytes("out") is none
+  })
+}
+
+test "the largest --spare leaves one mark in the file" with scenarios {
+  with_tool(() => {
+    options = each("-p old --spare 499", "-p new --spare 19999")
+    write_chart("own", Chart { marks: havbris().marks[1..], routes: [] }, :new)
+    expect run_command("combine own -t 25 {options} -o out").stdout.contains("Wrote 1 mark and")
+  })
+}
+
+test "no hazard gives way to --spare" with scenarios {
+  with_tool(() => {
+    marks = List.filled_by(501, n => mark("V", :wreck, n * 10))
+    write_chart("wrecks", Chart { marks, routes: [] }, :new)
+    command = "combine wrecks -p old -t 10 -o out"
+    expect run_command("{command} --spare 30") == failure(
+      1,
+      "there are 501 hazards after merging, and the old plotter holds 500 marks. Combine fewer files, or choose an area with --area",
+    )
+    expect run_command("{command} --spare 1 --area 68:00N,13:00E,68:04.999N,15:00E") == failure(
+      1,
+      "in the area there are 500 hazards after merging, and the old plotter holds 500 marks. Lower --spare to 0, combine fewer files, or choose a smaller area with --area",
+    )
+
+    write_chart("wrecks", Chart { marks: marks[..471], routes: [] }, :new)
+    expect run_command("{command} --spare 30") == failure(
+      1,
+      "there are 471 hazards after merging, and the old plotter holds 500 marks. Lower --spare to 29, combine fewer files, or choose an area with --area",
+    )
+    expect read_file_bytes("out") is none
+    expect run_command("{command} --spare 29").stdout.contains("Wrote 471 marks")
+  })
+}
+
+test "a route gives way to --spare whole, and the room that it leaves is used" with scenarios {
+  chart = Chart {
+    marks: [
+      mark("Havna", :approach, 0),
+      mark("Bøye", :turn, 1000),
+      mark("Feltet", :ground, 3000),
+      mark("Flua", :rock, 2000),
+      mark("Bukta", :anchorage, -500),
+      mark("Vika", :anchorage, -900),
+    ],
+    routes: [route("Ut", [0, 1, 2]), route("Inn", [0, 5])],
+  }
+
+  left_out = """
+    Routes left out:
+      own  Ut  no room for its marks
+
+    """
+  contents = """
+    A file for the old plotter, with 3 marks and 1 route.
+
+    Marks:
+      HAVNA  harbor approach  68°00.000'N 014°00.000'E
+      VIKA   anchorage        67°59.100'N 014°00.000'E
+      BUKTA  anchorage        67°59.500'N 014°00.000'E
+
+    Routes:
+      INN  HAVNA > VIKA
+
+    """
+  with_tool(() => {
+    write_chart("own", chart, :new)
+    command = "combine own -p old -t 25 --area 67:00N,13:00E,68:00N,15:00E -o out --replace"
+    expect run_command("{command} --spare 495").stdout.contains("Wrote 5 marks and 2 routes")
+
+    // The first route's three stops would fit, but not with its rock.
+    expect run_command("{command} --spare 497").stdout.ends_with(left_out)
+    expect run_command("show out") == CommandResult { stdout: contents }
+  })
+}

@@ -27,9 +27,17 @@ pub fn too_many_hazards(problem: TooManyHazards, plotter: Plotter, area: [Bounds
     ("in the area ", "a smaller area")
   }
 
+  holds = limits_of(plotter).marks
+
+  // Hazards that the plotter could hold were refused because of --spare.
+  remedies = if problem.hazards <= holds {
+    "Lower --spare to {holds - problem.hazards}, combine fewer files"
+  } else {
+    "Combine fewer files"
+  }
+
   "{scope}there are {problem.hazards.with_commas()} hazards after merging, and the {plotter.name} "
-    + "plotter holds {limits_of(plotter).marks.with_commas()} marks. "
-    + "Combine fewer files, or choose {advice} with --area"
+    + "plotter holds {holds.with_commas()} marks. {remedies}, or choose {advice} with --area"
 }
 
 // Returns how far one of the pool's marks moved, unless it was left out.

@@ -262,6 +262,7 @@ fn combine_files(files: [cli.File], options: Options) fails Failure {
   }
 
   print(report.summary(pool, combined, plotter))
+  if options.spare is not none { print(report.room_left(combined.chart, plotter)) }
   print(report.area_summary(pool, combined, options.area))
   print(report.left_out(pool, combined, file_names, limits))
   if options.details { print(report.details(pool, combined, file_names)) }

@@ -917,3 +917,128 @@ test "a route gives way to --spare whole, and the room that it leaves is used" w
     expect run_command("show out") == CommandResult { stdout: contents }
   })
 }
+
+// Together they have two hazards, a route with two stops, and five other places.
+fn write_nine_places() {
+  write_hex("havbris.wpt", [
+    "46504c5401000700010024003e2a10000c160007005356494e472020200025003e2f00000c1a7006",
+    "0053454946454c54200026003e3370000c1f2001005652414b203120200027003e417f000c5c1007",
+    "0059545245202020200028003e4f7f000c6318040042414c4c535441440029003e3820000c240005",
+    "0056494b4120202020002a003e1e58000c097f06004547474120202020484a454d20202020020027",
+    "002803685252",
+  ])
+  write_hex("terna.wpt", [
+    "46504c5401000300000005003e1e58000c097f060042414b4b454e20200006003e2560000c111003",
+    "00464c5541202020200007003e3118000c030004005245494e452020201e021355",
+  ])
+}
+
+test "the marks that got room last give way to --spare, on either plotter" with scenarios {
+  for_old = """
+    Merged 10 marks into 9 places. The farthest move is 0.0 m.
+    Wrote 7 marks and 1 route for the old plotter, which holds 500 and 20.
+    Left room for 493 more marks.
+
+    Marks left out for lack of room:
+      havbris.wpt  SVING    turning point   67°54.000'N 013°12.064'E
+      havbris.wpt  SEIFELT  fishing ground  67°55.264'N 013°13.200'E
+
+    """
+  contents = """
+    A file for the old plotter, with 7 marks and 1 route.
+
+    Marks:
+      VRAK 1    wreck            67°56.400'N 013°14.400'E
+      FLUA      rock             67°52.800'N 013°10.800'E
+      YTRE      turning point    67°59.999'N 013°30.000'E
+      BALLSTAD  harbor approach  68°03.583'N 013°31.800'E
+      REINE     harbor approach  67°55.800'N 013°07.200'E
+      VIKA      anchorage        67°57.600'N 013°15.648'E
+      EGGA      fishing ground   67°51.000'N 013°08.863'E
+
+    Routes:
+      HJEM  YTRE > BALLSTAD
+
+    """
+  for_new = """
+    Merged 10 marks into 9 places. The farthest move is 0.1 m.
+    Wrote 6 marks and 1 route for the new plotter, which holds 20,000 and 500.
+    Left room for 19,994 more marks.
+
+    Marks left out for lack of room:
+      havbris.wpt  SVING    turning point   67°54.000'N 013°12.064'E
+      havbris.wpt  SEIFELT  fishing ground  67°55.264'N 013°13.200'E
+      havbris.wpt  EGGA     fishing ground  67°51.000'N 013°08.863'E
+      terna.wpt    BAKKEN   fishing ground  67°51.000'N 013°08.863'E
+
+    """
+  with_tool(() => {
+    write_nine_places()
+    expect run_command("combine havbris.wpt terna.wpt -p old -t 25 --spare 493 -o out.wpt")
+      == CommandResult { stdout: for_old }
+    expect run_command("show out.wpt") == CommandResult { stdout: contents }
+    expect run_command(
+      "combine havbris.wpt terna.wpt -p new -t 25 --spare 19994 -o out.wpt --replace"
+    ) == CommandResult { stdout: for_new }
+  })
+}
+
+test "the report gives the room that's really left, even for --spare 0" with scenarios {
+  both = """
+    Merged 10 marks into 9 places. The farthest move is 0.0 m.
+    Wrote 9 marks and 1 route for the old plotter, which holds 500 and 20.
+    Left room for 491 more marks.
+
+    """
+  one = """
+    Merged 3 marks into 3 places. The farthest move is 0.0 m.
+    Wrote 3 marks and 0 routes for the old plotter, which holds 500 and 20.
+    Left room for 497 more marks.
+
+    """
+  with_tool(() => {
+    write_nine_places()
+    expect run_command("combine havbris.wpt terna.wpt -p old -t 25 --spare 30 -o out.wpt")
+      == CommandResult { stdout: both }
+    expect run_command("combine terna.wpt -p old -t 25 --spare 0 -o out.wpt --replace")
+      == CommandResult { stdout: one }
+  })
+}
+
+test "the room that's left comes before the lines about the area" with scenarios {
+  expected = """
+    Merged 10 marks into 9 places. The farthest move is 0.0 m.
+    Wrote 4 marks and 0 routes for the old plotter, which holds 500 and 20.
+    Left room for 496 more marks.
+    Left out 2 places and 1 route outside the area.
+
+    Area:
+      67°48.000'N 013°00.000'E  67°59.000'N 013°20.000'E  7 places
+
+    Marks left out for lack of room:
+      havbris.wpt  SVING    turning point   67°54.000'N 013°12.064'E
+      havbris.wpt  SEIFELT  fishing ground  67°55.264'N 013°13.200'E
+      havbris.wpt  EGGA     fishing ground  67°51.000'N 013°08.863'E
+      terna.wpt    BAKKEN   fishing ground  67°51.000'N 013°08.863'E
+
+    """
+  with_tool(() => {
+    write_nine_places()
+    expect run_command(
+      "combine havbris.wpt terna.wpt -p old -t 25 --spare 496 --area 67:48N,13:00E,67:59N,13:20E -o out.wpt"
+    ) == CommandResult { stdout: expected }
+  })
+}
+
+test "a fleet that would fill the plotter leaves just the room that was asked for" with scenarios {
+  marks = List.filled_by(501, n => mark("Felt {n}", :ground, n * 100))
+  (spare, written, room) =
+    each((0, 500, "0 more marks"), (1, 499, "1 more mark"), (30, 470, "30 more marks"))
+  with_tool(() => {
+    write_chart("full", Chart { marks, routes: [] }, :new)
+    expect run_command("combine full -p old -t 25 --spare {spare} -o out").stdout.contains(
+      "which holds 500 and 20.\nLeft room for {room}.\n\nMarks left out for lack of room:"
+    )
+    expect run_command("show out").stdout.contains("with {written} marks")
+  })
+}

@@ -1,5 +1,6 @@
 // Tells the user what a combine did, or why it couldn't.
 import ./area { Bounds }
+import ./chart { Chart }
 import ./combine { Combined }
 import ./fit { RouteFate, TooManyHazards }
 import ./listing { mark_cells, section }
@@ -62,6 +63,12 @@ pub fn summary(pool: Pool, combined: Combined, plotter: Plotter) -> Text {
     + "Wrote {chart.marks.size.with_noun("mark", "marks")} and "
     + "{chart.routes.size.with_noun("route", "routes")} for the {plotter.name} plotter, "
     + "which holds {limits.marks.with_commas()} and {limits.routes}.\n"
+}
+
+// This is the room that's really left, which may be more than --spare asked for.
+pub fn room_left(chart: Chart, plotter: Plotter) -> Text {
+  room = limits_of(plotter).marks - chart.marks.size
+  "Left room for {room.with_noun("more mark", "more marks")}.\n"
 }
 
 // Says what the area left out, what each of its boxes has, and what the routes brought in.

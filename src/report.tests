@@ -1,4 +1,4 @@
-import ./chart { Chart, Kind, Mark }
+import ./chart { Kind, Mark }
 import ./combine { combine }
 import ./samples { mark, route }
 

@@ -1042,3 +1042,70 @@ test "a fleet that would fill the plotter leaves just the room that was asked fo
     expect run_command("show out").stdout.contains("with {written} marks")
   })
 }
+
+// The spots are 111.5 m apart, so a route that leaves the area often has hazards to bring.
+type Spot = Int where 0 <= it <= 40
+type Room = Int where 1 <= it <= 12
+type Sightings = List<(Kind, Spot)> where it.size <= 30
+type Voyages = List<(Spot, Spot, Spot)> where it.size <= 25
+
+// The first mark is inside the area.
+fn chart_of(sightings: Sightings, voyages: Voyages) -> Chart {
+  marks = [mark("Havna", :approach, 0)]
+    + sightings.map(((kind, spot)) => mark("Plass {spot}", kind, spot * 60))
+  routes = voyages.map(((a, b, c)) => route("Tur", [a, b, c].map(stop => Size(stop % marks.size))))
+  Chart { marks, routes }
+}
+
+fn saved_chart(name: Str) -> Chart {
+  chart_file.decode(read_file_bytes(name) else panic("it was written")).chart
+}
+
+test "a run with --spare differs from one without it only as far as it has to" (
+  sightings: Sightings,
+  voyages: Voyages,
+  plotter: Plotter,
+  room: Room,
+  has_area: Bool,
+) with scenarios {
+  holds = if plotter is :old { 500 } else { 20_000 }
+  area = if has_area { " --area 67:00N,13:00E,68:01.23N,15:00E" } else { "" }
+  is_inside_up_to = samples.north(if has_area { 1230 } else { 9999 }).latitude
+  command = "combine own -p {plotter.name} -t 25{area}"
+  with_tool(() => {
+    write_chart("own", chart_of(sightings, voyages), :new)
+    plain = run_command("{command} -o full")
+    full = saved_chart("full")
+    run = run_command("{command} --spare {holds - room} -o out")
+    inside = full.marks.filter(each => each.position.latitude <= is_inside_up_to)
+    hazards = inside.filter(each => each.kind is :wreck | :snag | :rock)
+    if hazards.size > room {
+      expect run.exit_code == 1 and run.stderr.contains("Lower --spare to {holds - hazards.size},")
+      expect read_file_bytes("out") is none
+      return
+    }
+
+    written = saved_chart("out")
+    left = holds - written.marks.size
+    line = "Left room for {left.with_commas()} more marks."
+    expect run.exit_code == 0 and left >= holds - room and run.stdout.lines()[2] == line
+    if full.marks.size <= room {
+      expect read_file_bytes("out") == read_file_bytes("full")
+      expect run.stdout.replace("{line}\n", "") == plain.stdout
+      return
+    }
+
+    // Names that clash are numbered anew, so marks are compared without them.
+    kept = written.marks.map(each => (each.kind, each.position))
+    expect kept[..hazards.size] == hazards.map(each => (each.kind, each.position))
+    expect written.marks.size == room or inside.all(each => kept.has((each.kind, each.position)))
+    is_route_reached = full.routes.any(each => each.stops.any(stop => stop >= room))
+      or full.marks[room..].any(each => each.kind is :wreck | :snag | :rock)
+    if is_route_reached {
+      expect run.stdout.contains("no room for its marks")
+    } else {
+      expect kept == full.marks[..room].map(each => (each.kind, each.position))
+      expect written.routes == full.routes
+    }
+  })
+}

@@ -11,7 +11,7 @@ import ./listing
 import ./merge { TooCoarse }
 import ./plotter { Limits, Plotter, limits_of }
 import ./pool { Pool }
-import ./promises { has_only_shared_marks, has_only_whole_routes, keeps_marks }
+import ./promises { has_only_shared_marks, has_only_whole_routes, keeps_marks, room_in }
 import ./report
 
 // Both ways of saving keep the same promises.
@@ -96,10 +96,13 @@ spec fn is_combination(bytes: [u8], files: [cli.File], options: Options) -> Bool
   any combine(pool, plotter, limits, tolerance, area) returned combined {
     were_read(pool.charts, files)
       and plotter == options.plotter
-      and limits == options.limits()
+      and limits.marks == limits_of(plotter).marks - (options.spare else 0)
+      and limits.routes == limits_of(plotter).routes
+      and limits.stops == limits_of(plotter).stops
       and tolerance == 1000 * options.tolerance
       and area == options.area
       and chart_file.decode(bytes) == ChartFile { plotter, chart: combined.chart }
+      and room_in(combined.chart, plotter) >= (options.spare else 0)
       and keeps_marks(combined.chart, pool.charts, limits, tolerance, area)
       and has_only_shared_marks(combined.chart, pool.charts, plotter)
       and has_only_whole_routes(combined.chart, pool.charts, plotter, tolerance)
@@ -140,6 +143,12 @@ spec fn has_saved_and_told(files: [cli.File]) -> Bool {
         text == report.left_out(pool, combined, names_of(files), limits)
       }
     }
+}
+
+spec fn has_told_room(options: Options) -> Bool {
+  options.spare is none or any combine(_, _, _, _, _) returned combined {
+    any print(text) returned _ { text == report.room_left(combined.chart, options.plotter) }
+  }
 }
 
 fn read_chart_file(file: cli.File) -> ChartFile fails Failure {
@@ -238,7 +247,7 @@ fn names_of(files: [cli.File]) -> List<Text> {
 }
 
 fn combine_files(files: [cli.File], options: Options) fails Failure {
-  claim if succeeds { has_saved_and_told(files) }
+  claim if succeeds { has_saved_and_told(files) and has_told_room(options) }
 
   refuse_standard_output(options.out)
   pool = read_pool(files, options.out)
@@ -280,10 +289,13 @@ fn report_error(exit_code: u8, message: Str) -> u8 {
 }
 
 fn main() -> u8 {
-  // A combine that exits with 0 has saved its file, and printed what it left out.
+  // A combine that exits with 0 has saved its file, and printed what it left out. With --spare, it
+  // has also printed the room that's left.
   claim combine.combine.calls.size <= 1
   claim if result == 0 {
-    after cli.read<Command>(_, _, _, _, _) returned :combine(files, _) { has_saved_and_told(files) }
+    after cli.read<Command>(_, _, _, _, _) returned :combine(files, options) {
+      has_saved_and_told(files) and has_told_room(options)
+    }
   }
 
   command = cli.read<Command>("plotmerge") catch e { return cli.report(e) }

@@ -3,11 +3,11 @@
 import ./area { Bounds, is_inside }
 import ./chart { Chart, Mark, Route, without_repeats }
 import ./names { Wish, is_name_for }
-import ./plotter { Limits, Plotter }
+import ./plotter { Limits, Plotter, limits_of }
 import ./position { Millimeters, distance }
 
 // Rules 1, 2 and 6. Each shared mark inside the area has one of its kind within the tolerance, or
-// else it's no hazard and the plotter is full.
+// else it's no hazard and the plotter is full. The limits leave out any spare slots.
 pub spec fn keeps_marks(
   written: Chart,
   boats: [Chart],
@@ -23,6 +23,11 @@ pub spec fn keeps_marks(
         or (mark.kind is not :wreck | :snag | :rock and written.marks.size == limits.marks)
     }
   }
+}
+
+// Rule 9. The number of marks that can still be saved once the plotter has loaded the chart.
+pub spec fn room_in(written: Chart, plotter: Plotter) -> Int {
+  limits_of(plotter).marks - written.marks.size
 }
 
 // Rule 4. Each mark's kind, position and name all come from one mark that isn't private.

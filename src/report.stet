@@ -8,6 +8,7 @@ import ./merge { TooCoarse }
 import ./plotter { Limits, Plotter, limits_of }
 import ./pool { Pool }
 import ./position { Millimeters, distance }
+import ./promises { room_in }
 
 // This rounds up, so a move is never understated.
 fn meters(length: Millimeters) -> Text {
@@ -67,6 +68,8 @@ pub fn summary(pool: Pool, combined: Combined, plotter: Plotter) -> Text {
 
 // This is the room that's really left, which may be more than --spare asked for.
 pub fn room_left(chart: Chart, plotter: Plotter) -> Text {
+  claim result == "Left room for {room_in(chart, plotter).with_noun("more mark", "more marks")}.\n"
+
   room = limits_of(plotter).marks - chart.marks.size
   "Left room for {room.with_noun("more mark", "more marks")}.\n"
 }

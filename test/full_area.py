@@ -67,9 +67,10 @@ def hazards_along(trip):
     }
 
 
-def check(plotter, revision, area, south, west, north, east):
+def check(plotter, revision, area, south, west, north, east, spare=0):
     command = [os.environ["PROGRAM"], "combine", *(f"boat{number}" for number in range(BOATS))]
     options = ["-p", plotter, "-t", "25", "--area", area, "-o", plotter]
+    options += ["--replace", "--spare", str(spare)] if spare else []
     report = subprocess.run(command + options, check=True, stdout=subprocess.PIPE, text=True).stdout
     marks, routes = read(plotter, revision)
     written = {mark.name for mark in marks}
@@ -79,7 +80,9 @@ def check(plotter, revision, area, south, west, north, east):
         if south <= mark.latitude <= north and west <= mark.longitude <= east
     }
     assert all(name in written for name, mark in inside.items() if mark.kind <= ROCK)
-    assert len(marks) == revision.marks or written >= inside.keys()
+    room = revision.marks - len(marks)
+    assert room == spare or (room > spare and written >= inside.keys())
+    assert (f"Left room for {room:,} more marks.\n" in report) == (spare > 0)
 
     needed = set()
     for route in routes:
@@ -102,5 +105,7 @@ for mark in shared:
         hazards_by_row[int(mark.name) // COLUMNS].append((mark.name, mark.longitude, point(mark)))
 
 # No mark is on an edge, where floats could put it on either side.
-check("old", OLD, "67:48.001N,13:45.001E,67:49.501N,13:49.001E", 67.80001, 13.75001, 67.82501, 13.81668)
+small = "67:48.001N,13:45.001E,67:49.501N,13:49.001E", 67.80001, 13.75001, 67.82501, 13.81668
+check("old", OLD, *small)
+check("old", OLD, *small, spare=100)
 check("new", NEW, "67:42.001N,13:30.001E,67:48.001N,13:48.001E", 67.70001, 13.50001, 67.80001, 13.80001)

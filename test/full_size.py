@@ -142,11 +142,13 @@ def check_routes_listed(boats, marks, routes, revision, became, sections):
     assert sections["Routes kept:"] == kept and sections["Routes left out:"] == left_out + withheld
 
 
-def check(boats, plotter, revision):
+def check(boats, plotter, revision, spare=0):
     command = [os.environ["PROGRAM"], "combine", *boats, "-p", plotter, "-t", str(TOLERANCE), "--details"]
-    report = subprocess.run(command + ["-o", plotter], check=True, stdout=subprocess.PIPE).stdout.decode()
+    options = ["-o", plotter] + (["--replace", "--spare", str(spare)] if spare else [])
+    report = subprocess.run(command + options, check=True, stdout=subprocess.PIPE).stdout.decode()
     marks, routes = read(plotter, revision)
-    assert len(marks) == revision.marks and routes
+    assert len(marks) == revision.marks - spare and routes
+    assert report.splitlines()[2] == (f"Left room for {spare:,} more marks." if spare else "")
     assert len({mark.name.casefold() for mark in marks}) == len(marks)
     assert len({route.name.casefold() for route in routes}) == len(routes)
     assert not any(mark.is_private or mark.name.startswith("HEMM") for mark in marks)
@@ -167,7 +169,7 @@ def check(boats, plotter, revision):
     sections = sections_of(report)
     assert 0 < len(missing) <= len(sections["Marks left out for lack of room:"])
     became = check_marks_listed(boats, marks, sections)
-    check_routes_listed(boats, marks, routes, revision, became, sections)
+    check_routes_listed(boats, marks, routes, revision._replace(marks=len(marks)), became, sections)
 
     by_first_stop = defaultdict(list)
     for own_marks, own_routes in boats.values():
@@ -187,6 +189,8 @@ fleet = {
 }
 check(fleet, "old", OLD)
 check(fleet, "new", NEW)
+check(fleet, "old", OLD, spare=30)
+check(fleet, "new", NEW, spare=15_000)
 
 # Each of these marks is close to the next, in a chain that's 200 km long, and they share one name.
 chain = [Mark("Garn", GROUND, 70 + index * 0.00009, 20) for index in range(NEW.marks)]

@@ -43,6 +43,7 @@ Routes:
   be read to find out. **A boat's file that has no private marks and isn't an input is replaced like
   any other.** So is a damaged file, whatever it once held.
 - `--area` keeps to one stretch of sea, as shown below.
+- `--spare` keeps some of the plotter's slots free for new marks, as shown below.
 - `--details` also lists what each kept mark and route is now called, and how far each mark moved.
 
 Put the most trusted file first, since the first mark of a place gives it its position and name.
@@ -57,7 +58,7 @@ is the second that `show` lists for that file.
 | Exit code | Meaning |
 |-|-|
 | 0 | The file was written, even if some things were left out. |
-| 1 | Nothing was written: the hazards don't fit (try `--area`, or a smaller one), or the plotter's units can't meet the tolerance. |
+| 1 | Nothing was written: the hazards don't fit (try `--area`, a smaller one, or a lower `--spare`), or the plotter's units can't meet the tolerance. |
 | 2 | Nothing was written: an option is wrong, an input is missing or damaged, the area has no shared mark, or `--out` mustn't be replaced. |
 | 3 | The file or the report couldn't be written. |
 
@@ -97,13 +98,36 @@ there may not be clear.** What's left out there is counted, and isn't listed. Th
 between positions as written, so a hazard that a boat put nearer can be missing if merging moved it or
 the route. Keep the tolerance small.
 
+## Room for new marks
+
+A large fleet fills the plotter, and then you can't save a mark at sea. `--spare N` leaves room for at
+least N more, so with `-p old --spare 30`, the file has at most 470 marks. N is a whole number, from 0
+to one less than the marks that the plotter holds. It works with `--area` too.
+
+```text
+$ out/plotmerge combine examples/terna.wpt -p old -t 25 --spare 30 -o roomy.wpt
+Merged 6 marks into 6 places. The farthest move is 0.0 m.
+Wrote 6 marks and 2 routes for the old plotter, which holds 500 and 20.
+Left room for 494 more marks.
+```
+
+The third line has the room that's really left. A file that leaves enough anyway, like this one, is the
+same as without `--spare`. Otherwise the marks that got room last give way, and those inside your area
+are listed as left out for lack of room.
+
+If that isn't enough, **a route that no longer fits is left out whole,** and listed, and what room it
+leaves goes to later routes and other places. The hazards inside your area never give way. If they
+don't leave the room, you get no file, and the message says how far to lower `--spare`.
+
 ## How sure it is
 
 **Proved,** from the command line and the bytes of the files that it names, to the bytes that are
 saved. src/promises.stet states the main rules, and the top of src/main.stet ties them to the run.
 - Each shared mark inside your area has a mark of its kind in the new file, within your tolerance of
   where its boat put it. The only exception is one that's no hazard, when the plotter is full. With no
-  `--area`, every mark is inside.
+  `--area`, every mark is inside. Here and below, the slots that `--spare` keeps count as taken.
+- A file written with `--spare N` has room for at least N more marks. If the run exits with 0, it has
+  printed a line with the room that's really left.
 - Each route in the new file comes with all the hazards that were found near its legs. No other place
   outside the area is written, apart from those routes' stops. Finding the hazards is only tested.
 - Each mark in the new file takes its kind, its rounded position and its name from one mark that
@@ -143,10 +167,12 @@ files' bytes and whether two paths are one file, and they use these parts, which
 
 **Also only tested:**
 - That other marks which could merge do, and which marks get the room that hazards and routes leave.
+- That `--spare` changes nothing in a file that leaves enough room anyway, and that otherwise the last
+  marks are the ones to give way.
 - Which of the names that clash gets a number.
 - The order of the marks in the new file.
-- The report's summary, its counts for the area and of private marks, the words of its reasons, and
-  `--details`.
+- The report's summary, the order of its lines, its counts for the area and of private marks, the words
+  of its reasons, and `--details`.
 - That nothing printed depends on a private mark's name or position, or on the name of a route that
   uses one.
 - That a link to an input is refused, and that a crash leaves the old output or the new one.

@@ -11,6 +11,7 @@ diff -r examples "$project/examples"
 "$PROGRAM" show shared.wpt >> printed
 "$PROGRAM" combine examples/havbris.wpt examples/terna.wpt -p old -t 25 \
   --area 68:08N,14:33E,68:11.5N,14:40E -o home.wpt >> printed
+"$PROGRAM" combine examples/terna.wpt -p old -t 25 --spare 30 -o roomy.wpt >> printed
 
 # The README's text blocks, without their commands.
 sed -n '/^```text$/,/^```$/p' "$project/README.md" | grep -v -e '^```' -e '^\$ ' | diff - printed

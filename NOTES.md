@@ -76,12 +76,10 @@ Room
 - The rest goes to the harbor approaches, anchorages, fishing grounds and then turning points inside.
   Within a kind, a place that more files have comes first, and then the order given.
 - The file has its marks in the order that they got room, with new ids.
-- `--spare N` gives out room as if the plotter held N fewer marks. So the marks that got room last give
-  way, and only as many as it takes. If that reaches a route's marks, the route goes whole, and what
-  room it leaves goes to later routes and other places, even ones that had none without `--spare`.
-- N is a whole number, from 0 to one less than the marks that the plotter holds. Any other is refused
-  before a file is read.
-- Whenever `--spare` is given, even as 0, the report's third line has the room that's really left.
+- `--spare N` gives out room as if the plotter held N fewer marks. So once a route has given way, the
+  file can have a route or a place that got no room without `--spare`.
+- An N that's out of range is refused before any file is read.
+- Whenever `--spare` is given, even as 0, the report has its line, before any about the area.
 
 Saving
 - A file that mustn't be replaced is refused after the inputs are read, and before they're merged.

@@ -121,43 +121,54 @@ don't leave the room, you get no file, and the message says how far to lower `--
 
 ## How sure it is
 
+Below, a *place* is the marks that merged into one, and it's *inside* if any of them is in your area.
+A route is *wanted* if it has a place inside. With no `--area`, every place is inside and every route
+is wanted. The slots that `--spare` keeps free count as taken.
+
 **Proved,** from the command line and the bytes of the files that it names, to the bytes that are
 saved. src/promises.stet states the main rules, and the top of src/main.stet ties them to the run.
+
+Marks
 - Each shared mark inside your area has a mark of its kind in the new file, within your tolerance of
-  where its boat put it. The only exception is one that's no hazard, when the plotter is full. With no
-  `--area`, every mark is inside. Here and below, the slots that `--spare` keeps count as taken.
-- A file written with `--spare N` has room for at least N more marks. If the run exits with 0, it has
-  printed a line with the room that's really left.
-- Each route in the new file comes with all the hazards that were found near its legs. No other place
-  outside the area is written, apart from those routes' stops. Finding the hazards is only tested.
-- Each mark in the new file takes its kind, its rounded position and its name from one mark that
-  isn't private: the first that it stands for. The name is that mark's, shortened, perhaps with a #
-  and a number.
+  where its boat put it. One can be missing only if it's no hazard and the plotter is full.
+- Nothing in a new mark comes from a private one. It takes its kind, its rounded position and its name
+  from the first shared mark of its place. The name may be shortened, and get a # and a number.
 - Marks of one kind at the very same position are merged into one place.
-- Each route in the new file is one of the boats' routes that has no private mark, and is named
-  after it in the same way. It visits all of that route's stops in order, each within the tolerance.
-- Every wanted route without a private mark is in the new file, once merged, unless it has fewer than
-  two places or too many stops, or the hazards inside and the earlier routes have left no room for it
-  and its hazards. No route that isn't wanted is there.
+
+Routes
+- Each route in the new file is one of the boats' routes that has no private mark, and takes its name
+  from it. It visits all of that route's stops in order, each within the tolerance.
+- Only wanted routes are written. One without a private mark is left out only if it has fewer than two
+  places or too many stops, or if the hazards inside and the earlier routes have left no room for it
+  and its hazards. Routes over the same places, in the same order, count as one.
+- Each route comes with all the hazards that were found near its legs. Finding them is only tested.
+  Apart from those hazards and the routes' stops, no place outside the area is written.
+
+Room
 - The new file has no more marks, routes or stops than the plotter holds. No two marks, or two
   routes, have the same name.
+- A file written with `--spare N` has room for at least N more marks.
 - Merging and fitting refuse only if the plotter's units can't store a mark within the tolerance,
   the area has no shared mark, or the hazards inside don't fit after merging.
-- The report's tables have a row, with the file and the name, for each shared mark of a place inside,
-  and each wanted route, that was left out. A route that uses a private mark has its number there,
-  and not its name. A combine that exits with 0 has saved its file and printed those tables.
-- Nothing else is saved, and only `--out` is written, after each input was found to be another file.
-  It's never the file or pipe that the report goes to.
-- The save either takes a name that's free, or comes after a look at what's there. If that's an
-  ordinary file, you said `--replace`, and it wasn't a plotter's file with a private mark. A file that
-  another program puts there between that look and the end of the save isn't noticed.
+
+The report
+- A combine that exits with 0 has saved its file and printed what it left out. With `--spare`, it has
+  also printed the room that's really left.
+- If a place inside is left out, each of its marks is listed, by file and name. So is each wanted route
+  that's left out. A route that uses a private mark is listed by its number, and not its name.
+
+Your files
+- Only `--out` is written. It's never an input, or the file or pipe that the report goes to.
+- An ordinary file is replaced only if you said `--replace`, and never if it's an undamaged plotter's
+  file with a private mark. That's checked just before the save, so a file that another program puts
+  there during the save can still be replaced.
 
 The proofs are about runs that don't panic. They take the library's word for the command line, the
 files' bytes and whether two paths are one file, and they use these parts, which are **only tested:**
 - What a file's bytes mean, and each plotter's units and limits. A second reader and writer checks
   them, on ten full files at once.
 - The measure of distance, which is compared with Vincenty's formula, and the rounding to units.
-- How `--area` is read, which positions a box has, and that a route is wanted if it has a place inside.
+- How `--area` is read, which positions a box has, and which routes are wanted.
 - The search for hazards near a leg, which finds all within 500 m and none beyond 505 m. Its measure
   is compared with a simulated boat's, on legs up to half way round the Earth. Whole runs are compared
   with a plain model, and checked on thirty full files.

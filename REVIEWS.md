@@ -52,3 +52,52 @@ These gaps can hurt too, but you've settled them as built. Each did what the not
   run, and four runs at once for one name, of which exactly one wrote each time.
 - Thirty full files with long routes, tolerances from 2 m to the largest, and 100 boxes, and 20,000
   marks of one name. No run took over 5 s.
+
+## 2027-01-09, a second review, at fc051f8
+
+It looked where the one above didn't, and found one more small bug in names. The apostrophe bug above
+is still open.
+
+### Bug: a decimal number is cut at its comma or point, and becomes another number
+Input: a file for the new plotter, with three snagged-gear marks about 1 km apart, named in this order
+`Heft 2023 12,5 m`, `Heft 2023 12 m` and `Heft 1987 0,75 nm`. Run
+`combine a.wpt -p old -t 25 -o out.wpt --details`.
+
+| Name | Right | Written |
+|-|-|-|
+| `Heft 2023 12,5 m` | `2023`, since 12,5 doesn't fit whole | `2023 12` |
+| `Heft 2023 12 m` | `2023 12` | `2023#2` |
+| `Heft 1987 0,75 nm` | `1987` | `1987 0` |
+
+NOTES.md says that numbers "go whole", and that only a first number that's too long by itself loses
+digits. Here 0,75 becomes 0, and 12,5 becomes 12 and takes the name of the mark that really says 12.
+The run exits with 0. A point does the same, and so does a route's name: `Trekk 2024 10.5 nm` became
+`2024 10`. A clash can do it to a first number: the second `Heft 68,15023` became `68#2`.
+`Vrak 12.03.2024` as `12.03` is a date, is tested on purpose, and isn't part of this.
+
+### For the owner to decide
+NOTES.md lets words be dropped or trimmed, so these break no rule. But each can mislead at sea.
+- **A warning can become its opposite.** `Ikke ankre nord` ("don't anchor north") becomes `ANKRE N`.
+  Of two marks named `Ikke ankre`, the first is `IKK ANKR` and the second `ANKRE#2`. Should "ikke"
+  outlast the other words?
+- **Some compass points are trimmed like any word, and then point another way.** `Heft nord-øst av
+  Røst` becomes `NOR RØST`, and `Heft søraust av Røst` becomes `SØR RØST`. `Heft ØNØ av Skrova 2`
+  loses its bearing. `Heft nordvest Skrova` is `NV SKROV`, as it should be.
+- **A fraction sign is lost,** since the old plotter can't show it. `Heft 1½` becomes `HEFT 1`, and a
+  real `Heft 1` after it becomes `HEFT 1#2`.
+
+### What I tried
+Apart from names, all of this gave the right answer.
+- The search near a leg, against Vincenty's formula: 2,500 legs from 0 m to 19,900 km, including the
+  poles and 180°, with about 450,000 rocks beside them and past their ends, most at 499.9 m or 505.1 m.
+- The report's numbers, on 1,500 generated fleets with up to three boxes: the summary, each box, what
+  was left out or brought from outside, the private counts and the marks in `--details`. In 73 refused
+  runs I took the advice to lower `--spare`. It always worked, and one more never did.
+- 8,000 files with changed bytes and a correct checksum, through `show`, and through `combine` if they
+  were accepted. None caused a panic or printed a control code. Also files of under 12 bytes, and two
+  files joined.
+- Eleven odd forms of `--area`. File names with a newline, a dash or bytes that aren't UTF-8. `--out`
+  as a loop of links, as standard error, and as a private file reached by `/`, `/.` or `..`.
+- Thirty full files whose routes all pass the same thousands of hazards, 2,000 full old files, and
+  20,000 names that are slow to shorten or number. No run took over 3 s or 520 MB.
+- About 100 names, most as a skipper might write them, with depths, years, bearings and boats' numbers.

@@ -1,10 +1,7 @@
 # Notes
 
 ## Open questions about the spec
-- **What should `--spare` do when the marks that got room last are hazards, or a route's?** The ticket
-  has them give way, but rules 2 and 3 come first. We assume that a route is left out whole and listed,
-  and that there's no file if the hazards inside don't leave the room. Would you rather be refused
-  than lose a route?
+None.
 
 ## Rules that must always hold
 1. No mark ends up farther than my tolerance from where its boat put it, however many marks merge,
@@ -25,6 +22,9 @@
    many.
 
 ## Other rules
+Options
+- A repeated option, apart from `--area`, takes its last value.
+
 Privacy
 - Every combined file is a shared file, so a skipper's own private marks are missing from it too.
 - A private hazard is withheld like any private mark, and the report counts it.
@@ -78,6 +78,8 @@ Room
 - The file has its marks in the order that they got room, with new ids.
 - `--spare N` gives out room as if the plotter held N fewer marks. So once a route has given way, the
   file can have a route or a place that got no room without `--spare`.
+- With `--spare`, a route that no longer fits is left out whole and listed. The hazards inside never
+  give way, so there's no file if they don't leave the room.
 - An N that's out of range is refused before any file is read.
 - Whenever `--spare` is given, even as 0, the report has its line, before any about the area.
 
@@ -90,9 +92,9 @@ Saving
 
 Names
 - The old plotter gets capitals, with ÆØÅ. Other letters lose their accents, Ä and Ö become Æ and Ø,
-  Ł is L, Ǥ is G, and what it can't show becomes a space. But a separate accent (any combining mark)
-  that can't be joined to its letter is dropped. No other letter has a stand-in, so Ʒ, Ǯ, Œ and Ħ
-  become a space.
+  Đ and Ð are D, Ǥ is G, Ł is L, Ŋ is N, Ŧ and Þ are T, ß is SS, and what it can't show becomes a
+  space. But a separate accent (any combining mark) that can't be joined to its letter is dropped. No
+  other letter has a stand-in, so Ʒ, Ǯ, Œ and Ħ become a space.
 - Neither plotter gets control or invisible characters.
 - A name that's too long loses small words such as "ved", and has compass points cut to initials.
   Then it loses the word for its own kind, such as "Vrak", and then words are dropped or trimmed.

@@ -1109,3 +1109,31 @@ test "a run with --spare differs from one without it only as far as it has to" (
     }
   })
 }
+
+test "a repeated --spare takes its last value, and a route that no longer fits is left out whole"
+    with scenarios {
+  expected = """
+    Merged 6 marks into 6 places. The farthest move is 0.6 m.
+    Wrote 3 marks and 0 routes for the old plotter, which holds 500 and 20.
+    Left room for 497 more marks.
+
+    Marks left out for lack of room:
+      vito.wpt  Ytre   turning point  67°49.800'N 013°30.025'E
+      vito.wpt  Sving  turning point  67°50.375'N 013°30.025'E
+      vito.wpt  Indre  turning point  67°51.000'N 013°30.025'E
+
+    Routes left out:
+      vito.wpt  Hjem  no room for its marks
+
+    """
+  with_tool(() => {
+    write_hex("vito.wpt", [
+      "46504c5402060001000f007f7f6c2800000c080100045672616b100060096e2800000c0807000459",
+      "74726511007f7f6f2800000c080700055376696e6712007f16712800000c08070005496e64726513",
+      "007f7f722800000c080600044567676114000024742800000c0806000642616b6b656e04486a656d",
+      "0310001100120074394b09",
+    ])
+    expect run_command("combine vito.wpt -p old -t 25 --spare 0 --spare 497 -o shared.wpt")
+      == CommandResult { stdout: expected }
+  })
+}

@@ -6,6 +6,7 @@ test "the old plotter gets capitals that it has" {
   expect wreck_name("Blåbær ø", :old) == "BLÅBÆR Ø"
   expect wreck_name("Bla\u{30a} Café", :old) == "BLÅ CAFE"
   expect wreck_name("Čáđŋŧöäß", :old) == "CADNTØÆS"
+  expect wreck_name("ĐÐŊŦÞþß", :old) == "DDNTTTSS"
   expect wreck_name("Per's[2,5]", :old) == "PERS 2.5"
   expect wreck_name("Вардё ⚓", :old) == ""
 }

@@ -1,6 +1,7 @@
 // Spells a name in a plotter's letters, and shortens it the way a skipper might.
 import unicode
 import ./plotter { Plotter, old_byte }
+import ./tokens { Token, Word, has_number, letter_count, needs_gap, read_tokens, space, text_of }
 
 // Returns the name's words, in characters that the plotter can show.
 pub fn words_of(name: Str, plotter: Plotter) -> List<Text> {
@@ -79,100 +80,120 @@ const small_words: List<Text> = ["av", "for", "fra", "i", "og", "på", "til", "v
 // A word isn't trimmed to fewer letters than this.
 const shortest_word = 3
 
-// Applies each way of shortening in turn, and stops as soon as the name fits. `generic` is the word
-// for this kind of mark, which the plotter's symbol already shows.
+// Returns the name as it is if it fits, and otherwise a shorter one, which may be empty. `generic`
+// is the word for this kind of mark, which the plotter's symbol already shows.
 pub fn shorten(words: [Text], generic: Str, plotter: Plotter, room: Size) -> Text {
   claim fits(result, plotter, room)
 
-  var short = copy words
-  if not fits(short.join(" "), plotter, room) {
-    short = without(short, word => small_words.has(unicode.lower(word)))
-      .map(word => copy compass_point(unicode.lower(word)) else word)
-  }
+  whole = words.join(" ")
+  if fits(whole, plotter, room) { return whole }
 
-  if not fits(short.join(" "), plotter, room) {
+  read = read_tokens(words.map(word => copy compass_point(unicode.lower(word)) else word))
+  first_digits(text_of(squeezed(read, generic, plotter, room)), plotter, room)
+}
+
+// Applies each way of shortening in turn, and stops as soon as the name fits. The first number is
+// always left, even if it doesn't fit.
+fn squeezed(words: [Word], generic: Str, plotter: Plotter, room: Size) -> List<Token> {
+  var short = without(words, word => small_words.has(unicode.lower(word)))
+  if not fits(name_of(short), plotter, room) {
     short = without(short, word => unicode.equals_no_case(word, generic))
   }
 
-  while not fits(short.map(word => shortest(word)).join(" "), plotter, room)
+  while not fits(name_of(short.map(word => shortest(word))), plotter, room)
     and drop_word(edit short) {}
-  while not fits(short.join(" "), plotter, room) and trim_longest(edit short) {}
+  while not fits(name_of(short), plotter, room) and trim_longest(edit short) {}
 
-  var name = short.join(" ")
-  while not fits(name, plotter, room) or name.ends_with(" ") { name = cut_once(name) }
+  var name = short.join([space()])
+  while not fits(text_of(name), plotter, room) and cut_once(edit name) {
+    name = without_stray_spaces(name)
+  }
+
   name
 }
 
+fn name_of(words: [Word]) -> Text { words.map(word => text_of(word)).join(" ") }
+
 // Leaves out the words that match, unless that's all of them.
-fn without(words: [Text], matches: fn(Str) -> Bool) -> List<Text> {
-  if words.all(word => matches(word)) {
-    copy words
-  } else {
-    words.filter(word => not matches(word))
+fn without(words: [Word], matches: fn(Str) -> Bool) -> List<Word> {
+  rest = words.filter(word => not matches(text_of(word)))
+  if rest.is_empty() { copy words } else { rest }
+}
+
+fn without_stray_spaces(name: [Token]) -> List<Token> {
+  words = name.split_where(token => token.role is :space).filter(word => not word.is_empty())
+  words.map(word => copy word).join([space()])
+}
+
+fn first_digits(number: Str, plotter: Plotter, room: Size) -> Text {
+  claim fits(result, plotter, room)
+
+  var digits = copy number
+  while not fits(digits, plotter, room) {
+    digits = copy unicode.first_graphemes(digits, unicode.grapheme_count(digits) - 1)
   }
+
+  digits
 }
 
 // The last word goes last, since it tends to name the place. Returns false if none can go.
-fn drop_word(edit words: List<Text>) -> Bool {
-  last = words.find_last_where(word => trimmable_size(word) >= shortest_word)
-    else return drop_word_for_number(edit words)
+fn drop_word(edit words: List<Word>) -> Bool {
+  last = words.find_last_where(word => is_ordinary(word)) else return drop_short_word(edit words)
   if words.size == 1 { return false }
-  words.remove(
-    words[..last].find_last_where(word => trimmable_size(word) >= shortest_word) else last
-  )
+  words.remove(words[..last].find_last_where(word => is_ordinary(word)) else last)
   true
-}
-
-// Even the shortest words go before a number does. Returns false if none can go.
-fn drop_word_for_number(edit words: List<Text>) -> Bool {
-  if not words.any(word => has_digit(word)) { return false }
-  words.remove(words.find_where(word => not has_digit(word)) else return false)
-  true
-}
-
-// The last resort. It cuts letters from the end, around any numbers, and then whole numbers, since
-// a part of one reads as another number. Only a number that's all that's left loses a digit.
-fn cut_once(name: Str) -> Text {
-  letters = unicode.graphemes(name).list()
-  for at in reverse 0..letters.size {
-    if is_spare(letters, at) { return letters[..at].join("") + letters[at + 1..].join("") }
-  }
-
-  end = letters.find_last_where(letter => not has_digit(letter)) else letters.size - 1
-  letters[..end].join("")
-}
-
-// Can this letter go without changing a number? One that keeps two numbers apart can't.
-fn is_spare(letters: [Str], at: Size) -> Bool {
-  if has_digit(letters[at]) { return false }
-  if at == letters.size - 1 { return true }
-  is_between_digits = at > 0 and has_digit(letters[at - 1]) and has_digit(letters[at + 1])
-  letters[at] != " " and not is_between_digits
-}
-
-// Returns false if every word is as short as it may get.
-fn trim_longest(edit words: List<Text>) -> Bool {
-  longest = words.find_max_by(word => trimmable_size(word)) else return false
-  if trimmable_size(words[longest]) <= shortest_word { return false }
-  words[longest] = without_last_letter(words[longest])
-  true
-}
-
-fn shortest(word: Str) -> Text {
-  if trimmable_size(word) == 0 {
-    copy word
-  } else {
-    copy unicode.first_graphemes(word, shortest_word)
-  }
 }
 
 // Numbers are spared, like compass points, since they tell one mark from its neighbor.
-fn trimmable_size(word: Str) -> Int {
-  if has_digit(word) { 0 } else { unicode.grapheme_count(word) }
+fn is_ordinary(word: Word) -> Bool { letter_count(word) >= shortest_word and not has_number(word) }
+
+// Even the shortest words go before a number does. Returns false if none can go.
+fn drop_short_word(edit words: List<Word>) -> Bool {
+  if not words.any(word => has_number(word)) { return false }
+  words.remove(words.find_where(word => not has_number(word)) else return false)
+  true
 }
 
-fn has_digit(text: Str) -> Bool { text.bytes.any(byte => byte.is_digit()) }
-
-fn without_last_letter(text: Str) -> Text {
-  copy unicode.first_graphemes(text, unicode.grapheme_count(text) - 1)
+// Returns false if every word is as short as it may get.
+fn trim_longest(edit words: List<Word>) -> Bool {
+  sizes = words.map(word => if next_to_trim(word) is none { 0 } else { letter_count(word) })
+  edit longest = words[sizes.find_max_by(size => size) else return false]
+  cut(edit longest, next_to_trim(longest) else return false)
+  true
 }
+
+fn shortest(take word: Word) -> Word {
+  while next_to_trim(word) is some(at) { cut(edit word, at) }
+  word
+}
+
+fn next_to_trim(word: Word) -> Size? {
+  if has_number(word) or letter_count(word) <= shortest_word { none } else { word.size - 1 }
+}
+
+// The last resort. It cuts from the end, around any numbers, and then drops whole numbers, since a
+// part of one reads as another number. Returns false if nothing more can go.
+fn cut_once(edit name: List<Token>) -> Bool {
+  for at in reverse 0..name.size {
+    if is_spare(name, at) {
+      cut(edit name, at)
+      return true
+    }
+  }
+
+  // A number takes with it whatever kept it apart from the one before.
+  last = name.find_last_where(token => token.role is :number) else return false
+  if not has_number(name[..last]) { return false }
+  name.remove_range(last - 1, last + 1)
+  true
+}
+
+// One letter or sign stays wherever a gap is needed.
+fn is_spare(tokens: [Token], at: Size) -> Bool {
+  if tokens[at].role is :number | :space { return false }
+  before = tokens.get(at - 1) else return true
+  after = tokens.get(at + 1) else return true
+  not needs_gap(before, after)
+}
+
+fn cut(edit tokens: List<Token>, at: Size) { tokens.remove(at) }

@@ -1137,3 +1137,34 @@ test "a repeated --spare takes its last value, and a route that no longer fits i
       == CommandResult { stdout: expected }
   })
 }
+
+test "a decimal number in a name stays or goes whole" with scenarios {
+  expected = """
+    Merged 6 marks into 6 places. The farthest move is 0.7 m.
+    Wrote 6 marks and 1 route for the old plotter, which holds 500 and 20.
+
+    Marks kept:
+      vito.wpt  Heft 2023 12,5 m   -> 2023     moved 0.1 m
+      vito.wpt  Heft 2023 12 m     -> 2023 12  moved 0.1 m
+      vito.wpt  Heft 1987 0,75 nm  -> 1987     moved 0.7 m
+      vito.wpt  Heft 12345 3/4     -> 12345    moved 0.4 m
+      vito.wpt  Heft 12,5 m        -> 12.5 M   moved 0.6 m
+      vito.wpt  Heft 12.03.2024    -> 12.03    moved 0.4 m
+
+    Routes kept:
+      vito.wpt  Trekk 2024 10.5 nm  -> 2024
+
+    """
+  with_tool(() => {
+    write_hex("vito.wpt", [
+      "46504c54020600010001007f7f6c2800000c080200104865667420323032332031322c35206d0200",
+      "60096e2800000c0802000e486566742032303233203132206d03007f7f6f2800000c080200114865",
+      "6674203139383720302c3735206e6d04007f16712800000c0802000e486566742031323334352033",
+      "2f3405007f7f722800000c0802000b486566742031322c35206d06000024742800000c0802000f48",
+      "6566742031322e30332e32303234125472656b6b20323032342031302e35206e6d02010002004f1e",
+      "7d7b",
+    ])
+    expect run_command("combine vito.wpt -p old -t 25 -o shared.wpt --details")
+      == CommandResult { stdout: expected }
+  })
+}

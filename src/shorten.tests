@@ -68,6 +68,18 @@ test "a number that doesn't fit is left out, and isn't cut to another number" {
   expect wreck_name("Vrak 12.03.2024", :old) == "12.03"
 }
 
+test "a decimal number or a fraction stays or goes whole" {
+  expect wreck_name("Vrak 1987 0,75 nm", :old) == "1987"
+  expect wreck_name("Vrak 2024 10.5 nm", :old) == "2024"
+  expect wreck_name("Vrak 12345 3/4", :old) == "12345"
+  expect wreck_name("1111 2222 3333 4444 5555 666 12½", :new) == "1111 2222 3333 4444 5555 666"
+}
+
+test "a decimal number that's longer than the whole name loses only its last digits" {
+  expect wreck_name("Vrak 68,1502345", :old) == "68.15023"
+  expect wreck_name("Vrak 1234567,89", :old) == "1234567"
+}
+
 test "the new plotter's limit is in bytes" {
   expect wreck_name("å".repeat(17), :new) == "å".repeat(16)
 }

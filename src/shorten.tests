@@ -92,6 +92,9 @@ test "any name ends up in the old plotter's letters" (name: Text) {
 table Piece | spelled: Str {
   space     | " "
   dot       | "."
+  comma     | ","
+  slash     | "/"
+  hyphen    | "-"
   letter    | "m"
   tiny_word | " nr "
   compass   | " nordvest "
@@ -103,23 +106,54 @@ table Piece | spelled: Str {
 
 type Room = Int where 1 <= it <= 32
 
+fn name_from(pieces: [Piece]) -> Text { pieces.map(piece => piece.spelled).join("") }
+
+// Returns each number or date, with a point for a comma.
 fn numbers_in(name: Str) -> List<Text> {
-  unicode
-    .split_where(name, letter => not letter.is_digit())
-    .filter(number => not number.is_empty())
-    .map(number => copy number)
+  letters = name.replace(",", ".").char_list()
+  var spaced = ""
+  for at, letter in letters {
+    is_inside = [at - 1, at + 1].all(beside => letters.get(beside) is some('0'..='9'))
+    spaced.push_char(
+      if letter.is_digit() or (letter is '.' | '/' and is_inside) { letter } else { ' ' }
+    )
+  }
+
+  spaced.words().map(number => copy number)
 }
 
-test "a name keeps as many of its numbers as there's room for, each of them whole" (
+// Returns the numbers that fit, from the first on. Only a date may lose its last parts.
+fn numbers_that_fit(numbers: [Text], room: Int) -> List<Text> {
+  var kept = List<Text>()
+  for number in numbers {
+    is_date = number.count(".") + number.count("/") >= 2
+    var shown = copy number
+    while (kept + [shown]).join(" ").size > room {
+      joint = shown.bytes.find_last_where(byte => not byte.is_digit()) else return kept
+      if not is_date { return kept }
+      shown.truncate(joint)
+    }
+
+    kept.push(shown)
+    if shown != number { break }
+  }
+
+  kept
+}
+
+test "a name keeps as many of its numbers as there's room for, each of them whole and apart" (
   pieces: List<Piece>,
   plotter: Plotter,
   room: Room,
 ) {
-  name = pieces.map(piece => piece.spelled).join("")
-  var numbers = numbers_in(name)
-  while numbers.size > 1 and numbers.join(" ").size > room { _ = numbers.pop() }
+  name = name_from(pieces)
+  numbers = numbers_in(name)
+  var expected = numbers_that_fit(numbers, room)
 
   // Only a number that's too long by itself is cut.
-  expect numbers_in(shorten(words_of(name, plotter), "Vrak", plotter, room))
-    == numbers.map(number => copy number.first_bytes(room))
+  if expected.is_empty() and numbers.first() is some(first) {
+    expected = [first.first_bytes(room).trim_chars(ascii_set("./"))]
+  }
+
+  expect numbers_in(shorten(words_of(name, plotter), "Vrak", plotter, room)) == expected
 }

@@ -100,6 +100,8 @@ Names
   Then it loses the word for its own kind, such as "Vrak", and then words are dropped or trimmed.
   Numbers go last, even inside a word, and go whole, from the end. Only a first number that's too
   long by itself loses digits.
+- Two runs of digits joined by a comma, point or slash are one number, as is `1½` on the new plotter.
+  Of three or more, as in a date, each run is a number.
 - A blank name becomes the Norwegian word for its kind, or "Rute". So does one that's blank once
   it's shortened.
 - Names that clash, whatever their case, get #2, #3 and so on. A name that fits as it is stays with

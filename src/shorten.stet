@@ -1,7 +1,10 @@
 // Spells a name in a plotter's letters, and shortens it the way a skipper might.
 import unicode
 import ./plotter { Plotter, old_byte }
-import ./tokens { Token, Word, has_number, letter_count, needs_gap, read_tokens, space, text_of }
+import ./tokens {
+  Token, Word, has_number, is_number_joint, letter_count, needs_gap, read_tokens, space, text_of,
+  would_run_together,
+}
 
 // Returns the name's words, in characters that the plotter can show.
 pub fn words_of(name: Str, plotter: Plotter) -> List<Text> {
@@ -129,7 +132,7 @@ fn first_digits(number: Str, plotter: Plotter, room: Size) -> Text {
   claim fits(result, plotter, room)
 
   var digits = copy number
-  while not fits(digits, plotter, room) {
+  while not fits(digits, plotter, room) or is_number_joint(digits.last_bytes(1)) {
     digits = copy unicode.first_graphemes(digits, unicode.grapheme_count(digits) - 1)
   }
 
@@ -196,4 +199,7 @@ fn is_spare(tokens: [Token], at: Size) -> Bool {
   not needs_gap(before, after)
 }
 
-fn cut(edit tokens: List<Token>, at: Size) { tokens.remove(at) }
+fn cut(edit tokens: List<Token>, at: Size) {
+  tokens.remove(at)
+  if would_run_together(tokens[..at], tokens[at..]) { tokens.insert(at, space()) }
+}

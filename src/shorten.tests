@@ -75,6 +75,11 @@ test "a decimal number or a fraction stays or goes whole" {
   expect wreck_name("1111 2222 3333 4444 5555 666 12½", :new) == "1111 2222 3333 4444 5555 666"
 }
 
+test "cutting the letters between two numbers doesn't make a decimal number of them" {
+  expect wreck_name("1234.-567", :old) == "1234 567"
+  expect wreck_name("1234/m567", :old) == "1234 567"
+}
+
 test "a decimal number that's longer than the whole name loses only its last digits" {
   expect wreck_name("Vrak 68,1502345", :old) == "68.15023"
   expect wreck_name("Vrak 1234567,89", :old) == "1234567"

@@ -109,7 +109,7 @@ fn squeezed(words: [Word], generic: Str, plotter: Plotter, room: Size) -> List<T
 
   var name = short.join([space()])
   while not fits(text_of(name), plotter, room) and cut_once(edit name) {
-    name = without_stray_spaces(name)
+    drop_stray_spaces(edit name)
   }
 
   name
@@ -123,9 +123,12 @@ fn without(words: [Word], matches: fn(Str) -> Bool) -> List<Word> {
   if rest.is_empty() { copy words } else { rest }
 }
 
-fn without_stray_spaces(name: [Token]) -> List<Token> {
-  words = name.split_where(token => token.role is :space).filter(word => not word.is_empty())
-  words.map(word => copy word).join([space()])
+fn drop_stray_spaces(edit name: List<Token>) {
+  for at in reverse 0..name.size {
+    if name[at].role is :space and (at == 0 or name.get(at + 1)?.role is none | some(:space)) {
+      name.remove(at)
+    }
+  }
 }
 
 fn first_digits(number: Str, plotter: Plotter, room: Size) -> Text {

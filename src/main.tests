@@ -1168,3 +1168,33 @@ test "a decimal number in a name stays or goes whole" with scenarios {
       == CommandResult { stdout: expected }
   })
 }
+
+test "a clash of names doesn't cut a number" with scenarios {
+  expected = """
+    Merged 8 marks into 8 places. The farthest move is 0.7 m.
+    Wrote 8 marks and 0 routes for the old plotter, which holds 500 and 20.
+
+    Marks kept:
+      vito.wpt  Heft 1234567  -> 1234567   moved 0.1 m
+      vito.wpt  Heft 1234567  -> HEFT#2    moved 0.1 m
+      vito.wpt  Heft 68,1502  -> 68.1502   moved 0.7 m
+      vito.wpt  Heft 68,1502  -> HEFT#3    moved 0.4 m
+      vito.wpt  257012340     -> 25701234  moved 0.6 m
+      vito.wpt  257012340     -> HEFT#4    moved 0.4 m
+      vito.wpt  Bøyen 12      -> BØYEN 12  moved 0.2 m
+      vito.wpt  Bøyen 12      -> BØY 12#2  moved 0.1 m
+
+    """
+  with_tool(() => {
+    write_hex("vito.wpt", [
+      "46504c54020800000005007f7f6c2800000c0802000c486566742031323334353637060060096e28",
+      "00000c0802000c48656674203132333435363707007f7f6f2800000c0802000c486566742036382c",
+      "3135303208007f16712800000c0802000c486566742036382c3135303209007f7f722800000c0802",
+      "00093235373031323334300b000024742800000c080200093235373031323334300c007f7f752800",
+      "000c0802000942c3b879656e2031320e002031772800000c0802000942c3b879656e203132362944",
+      "6f",
+    ])
+    expect run_command("combine vito.wpt -p old -t 25 -o shared.wpt --details")
+      == CommandResult { stdout: expected }
+  })
+}

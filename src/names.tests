@@ -10,6 +10,15 @@ test "repeated names are numbered" {
   expect named(["WPT00123", "WPT00123"], :old) == ["WPT00123", "W00123#2"]
 }
 
+test "a first number with no room beside the # is left out, with all the others" {
+  expect named(["Vrak 20240109", "Vrak 20240109"], :old) == ["20240109", "VRAK#2"]
+  expect named(["Flua 1234567 12", "Flua 1234567 12"], :old) == ["1234567", "FLUA#2"]
+  expect named(["WPT1234567", "WPT1234567"], :old) == ["W1234567", "WPT#2"]
+  expect named(["1234567-89", "1234567-89"], :old) == ["1234567", "VRAK#2"]
+  expect named(["N1234567V", "N1234567V"], :old) == ["N1234567", "N V#2"]
+  expect named(List.filled(10, "Flua 123456"), :old)[8..] == ["123456#9", "FLUA#10"]
+}
+
 test "a name that already fits stays with its owner" {
   expect named(["Storholmen", "STORHOLM"], :old) == ["STORHO#2", "STORHOLM"]
   expect named(["FLU", "FLU", "FLU#2"], :old) == ["FLU", "FLU#3", "FLU#2"]

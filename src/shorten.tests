@@ -155,10 +155,22 @@ test "a name keeps as many of its numbers as there's room for, each of them whol
   numbers = numbers_in(name)
   var expected = numbers_that_fit(numbers, room)
 
-  // Only a number that's too long by itself is cut.
-  if expected.is_empty() and numbers.first() is some(first) {
+  // A number is cut only if it has the plotter's whole name to itself, and is still too long.
+  if expected.is_empty() and room >= plotter.name_size and numbers.first() is some(first) {
     expected = [first.first_bytes(room).trim_chars(ascii_set("./"))]
   }
 
   expect numbers_in(shorten(words_of(name, plotter), "Vrak", plotter, room)) == expected
+}
+
+test "a name whose first number has no room is shortened as if it had no numbers" (
+  pieces: List<Piece>,
+  plotter: Plotter,
+  room: Room,
+) {
+  if room >= plotter.name_size { return }
+  rest = name_from(pieces.filter(piece => piece is not :digit | :number))
+  numbered = "{"9".repeat(room + 1)} {rest} 12,5 1.2.24"
+  expect shorten(words_of(numbered, plotter), "Vrak", plotter, room)
+    == shorten(words_of(rest, plotter), "Vrak", plotter, room)
 }

@@ -98,8 +98,10 @@ Names
 - Neither plotter gets control or invisible characters.
 - A name that's too long loses small words such as "ved", and has compass points cut to initials.
   Then it loses the word for its own kind, such as "Vrak", and then words are dropped or trimmed.
-  Numbers go last, even inside a word, and go whole, from the end. Only a first number that's too
-  long by itself loses digits.
+  Numbers go last, even inside a word, and go whole, from the end. Digits are lost only from a
+  first number that's longer than the plotter's whole name, and then only when it stands alone.
+- If the first number has no room beside a `#2`, the name is shortened as if it had no numbers. One
+  inside a word leaves a space, and signs that are left with no letter go too.
 - Two runs of digits joined by a comma, point or slash are one number, as is `1½` on the new plotter.
   Of three or more, as in a date, each run is a number.
 - A blank name becomes the Norwegian word for its kind, or "Rute". So does one that's blank once

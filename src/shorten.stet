@@ -91,14 +91,28 @@ pub fn shorten(words: [Text], generic: Str, plotter: Plotter, room: Size) -> Tex
   whole = words.join(" ")
   if fits(whole, plotter, room) { return whole }
 
-  read = read_tokens(words.map(word => copy compass_point(unicode.lower(word)) else word))
-  first_digits(text_of(squeezed(read, generic, plotter, room)), plotter, room)
+  read = read_tokens(words)
+  short = squeezed(read, generic, plotter, room)
+  if fits(text_of(short), plotter, room) { return text_of(short) }
+
+  // The first number has no room. It loses digits only if it has the whole name to itself.
+  if room >= plotter.name_size and short is [number] {
+    return first_digits(number.text, plotter, room)
+  }
+
+  rest = without_numbers(read)
+  var name = name_of(rest)
+  if not fits(name, plotter, room) { name = text_of(squeezed(rest, generic, plotter, room)) }
+  if fits(name, plotter, room) { name } else { "" }
 }
 
 // Applies each way of shortening in turn, and stops as soon as the name fits. The first number is
 // always left, even if it doesn't fit.
 fn squeezed(words: [Word], generic: Str, plotter: Plotter, room: Size) -> List<Token> {
   var short = without(words, word => small_words.has(unicode.lower(word)))
+  short = read_tokens(
+    short.map(word => copy compass_point(unicode.lower(text_of(word))) else text_of(word))
+  )
   if not fits(name_of(short), plotter, room) {
     short = without(short, word => unicode.equals_no_case(word, generic))
   }
@@ -121,6 +135,18 @@ fn name_of(words: [Word]) -> Text { words.map(word => text_of(word)).join(" ") }
 fn without(words: [Word], matches: fn(Str) -> Bool) -> List<Word> {
   rest = words.filter(word => not matches(text_of(word)))
   if rest.is_empty() { copy words } else { rest }
+}
+
+// A number inside a word leaves a gap there, and any signs that it leaves alone go with it.
+fn without_numbers(words: [Word]) -> List<Word> {
+  var rest = List<Word>()
+  for word in words {
+    for piece in word.split_where(token => token.role is :number) {
+      if not has_number(word) or piece.any(token => token.role is not :sign) { rest.push(piece) }
+    }
+  }
+
+  rest
 }
 
 fn drop_stray_spaces(edit name: List<Token>) {

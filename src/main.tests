@@ -1198,3 +1198,54 @@ test "a clash of names doesn't cut a number" with scenarios {
       == CommandResult { stdout: expected }
   })
 }
+
+test "an apostrophe doesn't join two numbers on the old plotter" with scenarios {
+  expected = """
+    Merged 4 marks into 4 places. The farthest move is 0.7 m.
+    Wrote 4 marks and 1 route for the old plotter, which holds 500 and 20.
+
+    Marks kept:
+      vito.wpt  Heft 12'5     -> 12 5      moved 0.1 m
+      vito.wpt  Heft 125      -> HEFT 125  moved 0.1 m
+      vito.wpt  Heft 68°09’5  -> 68 09 5   moved 0.7 m
+      vito.wpt  Per's         -> PERS      moved 0.4 m
+
+    Routes kept:
+      vito.wpt  Led 3'5  -> LED 3 5
+
+    """
+  with_tool(() => {
+    write_hex("vito.wpt", [
+      "46504c54020400010011007f7f6c2800000c08020009486566742031322735120060096e2800000c",
+      "08020008486566742031323513007f7f6f2800000c0802000f48656674203638c2b03039e2809935",
+      "14007f16712800000c080200055065722773074c65642033273502110012006a3f2253",
+    ])
+    expect run_command("combine vito.wpt -p old -t 25 -o shared.wpt --details")
+      == CommandResult { stdout: expected }
+  })
+}
+
+test "the new plotter keeps a name that fits, and a whole decimal number or none of it"
+    with scenarios {
+  expected = """
+    Merged 4 marks into 4 places. The farthest move is 0.0 m.
+    Wrote 4 marks and 0 routes for the new plotter, which holds 20,000 and 500.
+
+    Marks kept:
+      vito.wpt  1111 2222 3333 4444 5555 66 12,5  -> 1111 2222 3333 4444 5555 66 12,5  moved 0.0 m
+      vito.wpt  1111 2222 3333 4444 5555 66 12,5  -> 1111 2222 3333 4444 5555 66#2     moved 0.0 m
+      vito.wpt  Heft 12'5                         -> Heft 12'5                         moved 0.0 m
+      vito.wpt  Ikkje ankre søraust               -> Ikkje ankre søraust               moved 0.0 m
+
+    """
+  with_tool(() => {
+    write_hex("vito.wpt", [
+      "46504c54020400000012007f7f6c2800000c08020020313131312032323232203333333320343434",
+      "3420353535352036362031322c35130060096e2800000c0802002031313131203232323220333333",
+      "33203434343420353535352036362031322c3514007f7f6f2800000c080200094865667420313227",
+      "3515007f16712800000c08020014496b6b6a6520616e6b72652073c3b87261757374056a386d",
+    ])
+    expect run_command("combine vito.wpt -p new -t 25 -o shared.wpt --details")
+      == CommandResult { stdout: expected }
+  })
+}

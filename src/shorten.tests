@@ -80,6 +80,14 @@ test "cutting the letters between two numbers doesn't make a decimal number of t
   expect wreck_name("1234/m567", :old) == "1234 567"
 }
 
+test "an apostrophe that keeps two numbers apart becomes a space" {
+  expect wreck_name("Vrak 12'5", :old) == "12 5"
+  expect wreck_name("68°09’5", :old) == "68 09 5"
+  expect wreck_name("12''5", :old) == "12 5"
+  expect wreck_name("'87/'88", :old) == "87/ 88"
+  expect wreck_name("12'N 5'", :old) == "12N 5"
+}
+
 test "a decimal number that's longer than the whole name loses only its last digits" {
   expect wreck_name("Vrak 68,1502345", :old) == "68.15023"
   expect wreck_name("Vrak 1234567,89", :old) == "1234567"

@@ -108,6 +108,7 @@ table Piece | spelled: Str {
   comma     | ","
   slash     | "/"
   hyphen    | "-"
+  minutes   | "'"
   letter    | "m"
   tiny_word | " nr "
   compass   | " nordvest "
@@ -169,6 +170,29 @@ test "a name keeps as many of its numbers as there's room for, each of them whol
   }
 
   expect numbers_in(shorten(words_of(name, plotter), "Vrak", plotter, room)) == expected
+}
+
+// Returns every punctuation mark and symbol.
+fn all_signs() -> List<Char> {
+  var signs = List<Char>()
+  for category in ["P", "S"] {
+    for range in (unicode.category_ranges(category) else panic("that's a category")).chunks(2) {
+      for code in range[0]..=range[1] {
+        signs.push(Char.of(u32(code)) else panic("that's a character"))
+      }
+    }
+  }
+
+  signs
+}
+
+test "no sign is spelled in a way that joins two numbers, or parts one" {
+  plotter = each(Plotter.all)
+  for sign in all_signs() {
+    for name in ["12{sign}5", "12{sign}{sign}5", "12{sign},5", "12/{sign}5"] {
+      expect numbers_in(wreck_name(name, plotter)) == numbers_in(name)
+    }
+  }
 }
 
 test "a name whose first number has no room is shortened as if it had no numbers" (

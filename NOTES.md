@@ -95,6 +95,8 @@ Names
   Đ and Ð are D, Ǥ is G, Ł is L, Ŋ is N, Ŧ and Þ are T, ß is SS, and what it can't show becomes a
   space. But a separate accent (any combining mark) that can't be joined to its letter is dropped. No
   other letter has a stand-in, so Ʒ, Ǯ, Œ and Ħ become a space.
+- The old plotter drops `'` and `’`, but gets a space where that would join two numbers. So `12'5` and
+  `12''5` are `12 5`, and `09',5` is `09 .5`.
 - Neither plotter gets control or invisible characters.
 - A name that's too long loses small words such as "ved", and has compass points cut to initials.
   Then it loses the word for its own kind, such as "Vrak", and then words are dropped or trimmed.

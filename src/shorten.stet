@@ -17,7 +17,27 @@ pub fn words_of(name: Str, plotter: Plotter) -> List<Text> {
     }
   }
 
-  unicode.words(spelled).map(word => copy word)
+  words = unicode.words(spelled).map(word => copy word)
+  if plotter is :old { words.flat_map(word => without_apostrophes(word)) } else { words }
+}
+
+// An apostrophe is dropped, as in PERS, unless a gap is needed there, as in 12 5.
+fn without_apostrophes(word: Str) -> List<Text> {
+  var words = List<Text>()
+  for after in word.split('\'').filter(piece => not piece.is_empty()) {
+    if edit words.last() is some(before) and may_join(before, after) {
+      before.add(after)
+    } else {
+      words.push(after)
+    }
+  }
+
+  words
+}
+
+fn may_join(before: Text, after: Text) -> Bool {
+  read = read_tokens([before, after])
+  not would_run_together(read[0], read[1])
 }
 
 // An accent is looked for both before and after the change to capitals, which can make a letter of
@@ -55,7 +75,7 @@ table stand_in(capital: Char) -> Str? {
   'Ŋ'         => "N"
   'Ŧ' or 'Þ'  => "T"
   ','         => "."
-  '\'' or '’' => ""
+  '\'' or '’' => "'"
   else        => none
 }
 

@@ -1249,3 +1249,35 @@ test "the new plotter keeps a name that fits, and a whole decimal number or none
       == CommandResult { stdout: expected }
   })
 }
+
+test "a name that says \"ikke\" still says it" with scenarios {
+  expected = """
+    Merged 7 marks into 7 places. The farthest move is 0.7 m.
+    Wrote 7 marks and 1 route for the old plotter, which holds 500 and 20.
+
+    Marks kept:
+      vito.wpt  Ikke ankre nord      -> IKKE N    moved 0.1 m
+      vito.wpt  Ikke ankre           -> IKKE ANK  moved 0.1 m
+      vito.wpt  Ikke ankre           -> IKKE#2    moved 0.7 m
+      vito.wpt  Ikkje trål her       -> IKKE HER  moved 0.4 m
+      vito.wpt  Heft 12 ikke funnet  -> 12 IKKE   moved 0.6 m
+      vito.wpt  Ikke garn 2024       -> IKKE GAR  moved 0.4 m
+      vito.wpt  Rikkeholmen nord     -> RIKKEH N  moved 0.2 m
+
+    Routes kept:
+      vito.wpt  Ikke ved fjære  -> IKKE FJÆ
+
+    """
+  with_tool(() => {
+    write_hex("vito.wpt", [
+      "46504c54020700010013007f7f6c2800000c0802000f496b6b6520616e6b7265206e6f7264140060",
+      "096e2800000c0802000a496b6b6520616e6b726515007f7f6f2800000c0802000a496b6b6520616e",
+      "6b726516007f16712800000c0802000f496b6b6a65207472c3a56c2068657217007f7f722800000c",
+      "080200134865667420313220696b6b652066756e6e657418000024742800000c0802000e496b6b65",
+      "206761726e203230323419007f7f752800000c0802001052696b6b65686f6c6d656e206e6f72640f",
+      "496b6b652076656420666ac3a67265021300140021387b5e",
+    ])
+    expect run_command("combine vito.wpt -p old -t 25 -o shared.wpt --details")
+      == CommandResult { stdout: expected }
+  })
+}

@@ -41,6 +41,11 @@ test "a full plotter of one name" {
     == ["STORHO#9", "STORH#10", "STORH#99", "STOR#100", "STOR#500"]
 }
 
+test "a full plotter of one warning" {
+  names = named(List.filled(500, "12 ikkje ankre"), :old)
+  expect names == ["12 IKKE"] + List.filled_by(499, index => "IKKE#{index + 2}")
+}
+
 test "every name fits, and isn't blank" (plotter: Plotter, wanted: List<Text>) {
   for name in named(wanted + wanted, plotter) {
     expect fits(name, plotter, plotter.name_size) and name == name.trim() and not name.is_empty()

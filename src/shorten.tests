@@ -93,6 +93,26 @@ test "a decimal number that's longer than the whole name loses only its last dig
   expect wreck_name("Vrak 1234567,89", :old) == "1234567"
 }
 
+test "the first \"ikke\" outlasts everything else, whatever is beside it" {
+  expect wreck_name("Ikke ankre nord", :old) == "IKKE N"
+  expect wreck_name("Ikke gå nordvest", :old) == "IKKE NV"
+  expect wreck_name("Ikke, ankre", :old) == "IKKE ANK"
+  expect wreck_name("Ikke-ankre", :old) == "IKKE-ANK"
+  expect wreck_name("Ankring-ikke", :old) == "ANK-IKKE"
+  expect wreck_name("Ankre'ikke", :old) == "ANK IKKE"
+  expect wreck_name("12 345 ikke", :old) == "12 IKKE"
+  expect wreck_name("Ikke 12.03.2024", :old) == "IKKE 12"
+  expect wreck_name("Ikke 257012340", :old) == "IKKE"
+  expect wreck_name("Ikke ankre ikke fiske", :old) == "IKKE FIS"
+}
+
+test "\"ikkje\" becomes \"ikke\" only in a name that's too long" {
+  expect wreck_name("Ikkje nå", :old) == "IKKJE NÅ"
+  expect wreck_name("Ikkje 2024", :old) == "IKKE"
+  expect wreck_name("Ikkje ankre, og IKKJE sette garn her", :new)
+    == "Ikke ankre, IKKE sette garn her"
+}
+
 test "the new plotter's limit is in bytes" {
   expect wreck_name("å".repeat(17), :new) == "å".repeat(16)
 }

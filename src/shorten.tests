@@ -132,6 +132,7 @@ table Piece | spelled: Str {
   letter    | "m"
   tiny_word | " nr "
   compass   | " nordvest "
+  warning   | " ikke "
   own_kind  | "Vrak "
   word      | "Storholmen"
   digit     | "7"
@@ -182,10 +183,11 @@ test "a name keeps as many of its numbers as there's room for, each of them whol
 ) {
   name = name_from(pieces)
   numbers = numbers_in(name)
-  var expected = numbers_that_fit(numbers, room)
+  left = if pieces.has(:warning) { room - "ikke ".size } else { room }
+  var expected = numbers_that_fit(numbers, left)
 
   // A number is cut only if it has the plotter's whole name to itself, and is still too long.
-  if expected.is_empty() and room >= plotter.name_size and numbers.first() is some(first) {
+  if expected.is_empty() and left == room >= plotter.name_size and numbers.first() is some(first) {
     expected = [first.first_bytes(room).trim_chars(ascii_set("./"))]
   }
 
@@ -225,4 +227,64 @@ test "a name whose first number has no room is shortened as if it had no numbers
   numbered = "{"9".repeat(room + 1)} {rest} 12,5 1.2.24"
   expect shorten(words_of(numbered, plotter), "Vrak", plotter, room)
     == shorten(words_of(rest, plotter), "Vrak", plotter, room)
+}
+
+table Warning | spelled: Str {
+  small       | "ikke"
+  capitals    | "IKKE"
+  nynorsk     | "Ikkje"
+}
+
+// What may stand between a word and the rest of a name.
+table Gap | spelled: Str {
+  space   | " "
+  comma   | ", "
+  hyphen  | "-"
+  point   | "."
+  slash   | "/"
+  bracket | "("
+  shout   | "!!"
+  quote   | "»"
+  digit   | "2"
+}
+
+// The old plotter has the least room beside #500.
+type NumberedRoom = Int where 4 <= it <= 32
+
+fn says_ikke(name: Str) -> Bool {
+  words = unicode.split_where(name, letter => not unicode.is_letter(letter))
+  words.any(word => unicode.lower(word) is "ikke" | "ikkje")
+}
+
+// Are the short name's letters and digits all in the whole name, and in the same order?
+fn is_in_order(short: Str, whole: Str) -> Bool {
+  var rest = unicode.lower(whole).char_list()
+  for letter in unicode.lower(short)
+      .char_list()
+      .filter(each => each.is_digit() or unicode.is_letter(each)) {
+    rest.remove_range(0, (rest.find(letter) else return false) + 1)
+  }
+
+  true
+}
+
+test "a name that says \"ikke\" still says it, in its place, in any room" (
+  before: List<Piece>,
+  gaps: (Gap, Gap),
+  warning: Warning,
+  after: List<Piece>,
+  plotter: Plotter,
+  room: NumberedRoom,
+) {
+  middle = "{gaps.0.spelled}{warning.spelled}{gaps.1.spelled}"
+  name = name_from(before) + middle + name_from(after)
+  short = shorten(words_of(name, plotter), "Vrak", plotter, room)
+  expect says_ikke(short) and is_in_order(short, name)
+}
+
+test "no sign beside \"ikke\" hides it" {
+  (plotter, room) = each((Plotter.old, 8), (:old, 4), (:new, 12))
+  for sign in all_signs() {
+    expect says_ikke(shorten(words_of("Ankre{sign}ikke{sign}her", plotter), "Vrak", plotter, room))
+  }
 }

@@ -20,6 +20,7 @@ None.
 8. Nothing outside my area takes room, unless a route in the file needs it.
 9. A file written with `--spare N` has room for at least N more marks, and the report says truly how
    many.
+10. A name that says "ikke" still says it, however it's shortened or numbered.
 
 ## Other rules
 Options
@@ -95,17 +96,20 @@ Names
   Đ and Ð are D, Ǥ is G, Ł is L, Ŋ is N, Ŧ and Þ are T, ß is SS, and what it can't show becomes a
   space. But a separate accent (any combining mark) that can't be joined to its letter is dropped. No
   other letter has a stand-in, so Ʒ, Ǯ, Œ and Ħ become a space.
-- The old plotter drops `'` and `’`, but gets a space where that would join two numbers. So `12'5` and
-  `12''5` are `12 5`, and `09',5` is `09 .5`.
+- The old plotter drops `'` and `’`, but gets a space where that would join two numbers, or join
+  "ikke" to its neighbor. So `12'5` and `12''5` are `12 5`, and `09',5` is `09 .5`.
 - Neither plotter gets control or invisible characters.
 - A name that's too long loses small words such as "ved", and has compass points cut to initials.
   Then it loses the word for its own kind, such as "Vrak", and then words are dropped or trimmed.
   Numbers go last, even inside a word, and go whole, from the end. Digits are lost only from a
   first number that's longer than the plotter's whole name, and then only when it stands alone.
-- If the first number has no room beside a `#2`, the name is shortened as if it had no numbers. One
+- If the first number has no room beside a `#2` or "ikke", the name is shortened as if it had none. One
   inside a word leaves a space, and signs that are left with no letter go too.
 - Two runs of digits joined by a comma, point or slash are one number, as is `1½` on the new plotter.
   Of three or more, as in a date, each run is a number.
+- A name's first "ikke", in any case and with anything but a letter beside it, stays whole and in its
+  place, and outlasts even the numbers. A later one is a word like any other. In a name that's too
+  long, "ikkje" becomes "ikke".
 - A blank name becomes the Norwegian word for its kind, or "Rute". So does one that's blank once
   it's shortened.
 - Names that clash, whatever their case, get #2, #3 and so on. A name that fits as it is stays with

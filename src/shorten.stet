@@ -2,8 +2,8 @@
 import unicode
 import ./plotter { Plotter, old_byte }
 import ./tokens {
-  Token, Word, has_number, is_number_joint, letter_count, needs_gap, read_tokens, space, text_of,
-  would_run_together,
+  Token, Word, has_essentials, has_number, is_number_joint, letter_count, needs_gap, read_tokens,
+  space, text_of, would_run_together,
 }
 
 // Returns the name's words, in characters that the plotter can show.
@@ -21,7 +21,7 @@ pub fn words_of(name: Str, plotter: Plotter) -> List<Text> {
   if plotter is :old { words.flat_map(word => without_apostrophes(word)) } else { words }
 }
 
-// An apostrophe is dropped, as in PERS, unless a gap is needed there, as in 12 5.
+// An apostrophe is dropped, as in PERS, unless a gap is needed there, as in 12 5 or IKKE HER.
 fn without_apostrophes(word: Str) -> List<Text> {
   var words = List<Text>()
   for after in word.split('\'').filter(piece => not piece.is_empty()) {
@@ -126,8 +126,8 @@ pub fn shorten(words: [Text], generic: Str, plotter: Plotter, room: Size) -> Tex
   if fits(name, plotter, room) { name } else { "" }
 }
 
-// Applies each way of shortening in turn, and stops as soon as the name fits. The first number is
-// always left, even if it doesn't fit.
+// Applies each way of shortening in turn, and stops as soon as the name fits. The warning and the
+// first number are always left, even if they don't fit.
 fn squeezed(words: [Word], generic: Str, plotter: Plotter, room: Size) -> List<Token> {
   var short = without(words, word => small_words.has(unicode.lower(word)))
   short = read_tokens(
@@ -196,13 +196,15 @@ fn drop_word(edit words: List<Word>) -> Bool {
   true
 }
 
-// Numbers are spared, like compass points, since they tell one mark from its neighbor.
-fn is_ordinary(word: Word) -> Bool { letter_count(word) >= shortest_word and not has_number(word) }
+// Numbers and compass points are spared, since they tell one mark from its neighbor.
+fn is_ordinary(word: Word) -> Bool {
+  letter_count(word) >= shortest_word and not has_essentials(word)
+}
 
-// Even the shortest words go before a number does. Returns false if none can go.
+// Even the shortest words go before a number or the warning does. Returns false if none can go.
 fn drop_short_word(edit words: List<Word>) -> Bool {
-  if not words.any(word => has_number(word)) { return false }
-  words.remove(words.find_where(word => not has_number(word)) else return false)
+  if not words.any(word => has_essentials(word)) { return false }
+  words.remove(words.find_where(word => not has_essentials(word)) else return false)
   true
 }
 
@@ -220,29 +222,35 @@ fn shortest(take word: Word) -> Word {
 }
 
 fn next_to_trim(word: Word) -> Size? {
-  if has_number(word) or letter_count(word) <= shortest_word { none } else { word.size - 1 }
+  if has_number(word) or letter_count(word) <= shortest_word { none } else { last_spare(word) }
 }
 
-// The last resort. It cuts from the end, around any numbers, and then drops whole numbers, since a
-// part of one reads as another number. Returns false if nothing more can go.
+// The last resort. It cuts from the end, around the numbers and the warning, and then drops whole
+// numbers, since a part of one reads as another number. Returns false if nothing more can go.
 fn cut_once(edit name: List<Token>) -> Bool {
-  for at in reverse 0..name.size {
-    if is_spare(name, at) {
-      cut(edit name, at)
-      return true
-    }
+  if last_spare(name) is some(at) {
+    cut(edit name, at)
+    return true
   }
 
-  // A number takes with it whatever kept it apart from the one before.
+  // A number takes with it whatever kept it apart from what's before it.
   last = name.find_last_where(token => token.role is :number) else return false
   if not has_number(name[..last]) { return false }
-  name.remove_range(last - 1, last + 1)
+  name.remove_range(if name[last - 1].role is :warning { last } else { last - 1 }, last + 1)
   true
+}
+
+fn last_spare(tokens: [Token]) -> Size? {
+  for at in reverse 0..tokens.size {
+    if is_spare(tokens, at) { return at }
+  }
+
+  none
 }
 
 // One letter or sign stays wherever a gap is needed.
 fn is_spare(tokens: [Token], at: Size) -> Bool {
-  if tokens[at].role is :number | :space { return false }
+  if tokens[at].role is :number | :warning | :space { return false }
   before = tokens.get(at - 1) else return true
   after = tokens.get(at + 1) else return true
   not needs_gap(before, after)

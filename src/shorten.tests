@@ -100,6 +100,8 @@ test "the first \"ikke\" outlasts everything else, whatever is beside it" {
   expect wreck_name("Ikke-ankre", :old) == "IKKE-ANK"
   expect wreck_name("Ankring-ikke", :old) == "ANK-IKKE"
   expect wreck_name("Ankre'ikke", :old) == "ANK IKKE"
+  expect wreck_name("1111 2222 3333 4444 5555 ikke\u{1f3fb}", :new)
+    == "1111 2222 3333 4444 5555 ikke"
   expect wreck_name("12 345 ikke", :old) == "12 IKKE"
   expect wreck_name("Ikke 12.03.2024", :old) == "IKKE 12"
   expect wreck_name("Ikke 257012340", :old) == "IKKE"

@@ -1,15 +1,25 @@
-// Reads a name as tokens, which shortening keeps whole or leaves out.
+// Reads a name as tokens, which shortening keeps whole or leaves out. It's read before anything is
+// trimmed, so what's left of a longer word is never taken for "ikke".
 import unicode
 
-pub type Role = number | letter | sign | space
+pub type Role =
+  | number
+  | warning  // The name's first "ikke".
+  | letter
+  | sign
+  | space
 
 pub data Token { text: Text, role: Role }
 
 pub type Word = List<Token>
 
-pub fn read_tokens(words: [Text]) -> List<Word> { words.map(word => tokens_of(runs_of(word))) }
+// "Ikkje" is read as "ikke", which is shorter.
+pub fn read_tokens(words: [Text]) -> List<Word> {
+  var has_warning = false
+  words.map(word => tokens_of(runs_of(word), edit has_warning))
+}
 
-fn tokens_of(runs: [Token]) -> Word {
+fn tokens_of(runs: [Token], edit has_warning: Bool) -> Word {
   var tokens = List<Token>(), at = 0
   while at < runs.size {
     if runs[at].role is :number {
@@ -19,6 +29,16 @@ fn tokens_of(runs: [Token]) -> Word {
         if chain.size == 3 { [Token { text: text_of(chain), role: :number }] } else { chain }
       )
       at += chain.size
+    } else if as_ikke(runs[at].text) is some(text) {
+      tokens.append(
+        if has_warning {
+          one_by_one(Token { text, role: :letter })
+        } else {
+          [Token { text, role: :warning }]
+        }
+      )
+      has_warning = true
+      at += 1
     } else {
       tokens.append(one_by_one(runs[at]))
       at += 1
@@ -40,6 +60,12 @@ fn chain_of(runs: [Token], is_joint: fn(Str) -> Bool) -> [Token] {
 
 pub fn is_number_joint(sign: Str) -> Bool { sign is "," | "." | "/" }
 
+// Returns "ikke", in the case of these letters, if they spell it or "ikkje".
+fn as_ikke(letters: Str) -> Text? {
+  if letters.lower_ascii() is not "ikke" | "ikkje" { return none }
+  letters.first_bytes(3) + letters.last_bytes(1)
+}
+
 fn one_by_one(run: Token) -> List<Token> {
   unicode.graphemes(run.text).map(letter => Token { text: letter, role: run.role })
 }
@@ -47,7 +73,7 @@ fn one_by_one(run: Token) -> List<Token> {
 // Splits a word into runs of digits, runs of letters and single signs.
 fn runs_of(word: Str) -> List<Token> {
   var runs = List<Token>()
-  for letter in unicode.graphemes(word) {
+  for letter in letters_and_signs(word) {
     role = role_of(letter, follows_digit: runs.last()?.role == :number)
     if role is not :sign and runs.last()?.role == role {
       runs[runs.size - 1].text.add(letter)
@@ -57,6 +83,20 @@ fn runs_of(word: Str) -> List<Token> {
   }
 
   runs
+}
+
+// Returns the word's graphemes. A sign that clings to a letter, as an emoji's skin tone does, is
+// taken off it.
+fn letters_and_signs(word: Str) -> List<Str> {
+  var pieces = List<Str>()
+  for grapheme in unicode.graphemes(word) {
+    (letter, sign) =
+      unicode.split_prefix_where(grapheme, each => not unicode.is_punctuation_or_symbol(each))
+    if not letter.is_empty() { pieces.push(letter) }
+    if not sign.is_empty() { pieces.push(sign) }
+  }
+
+  pieces
 }
 
 // A fraction sign belongs to the digits before it, as in 1½.
@@ -81,9 +121,18 @@ pub fn letter_count(tokens: [Token]) -> Int {
 
 pub fn has_number(tokens: [Token]) -> Bool { tokens.any(token => token.role is :number) }
 
+// Numbers and the warning outlast the rest of a name.
+pub fn has_essentials(tokens: [Token]) -> Bool {
+  tokens.any(token => token.role is :number | :warning)
+}
+
 // Would these two read as something else with nothing between them?
 pub fn needs_gap(before: Token, after: Token) -> Bool {
-  before.role is :number and after.role is :number
+  match (before.role, after.role) {
+    (:number, :number) => true
+    (:warning, other) | (other, :warning) => other is not :sign | :space
+    else => false
+  }
 }
 
 // Like `needs_gap`, but it also sees two numbers that just a comma, point or slash would be

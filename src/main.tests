@@ -1281,3 +1281,36 @@ test "a name that says \"ikke\" still says it" with scenarios {
       == CommandResult { stdout: expected }
   })
 }
+
+test "a bearing in a name still points the same way" with scenarios {
+  expected = """
+    Merged 9 marks into 9 places. The farthest move is 0.8 m.
+    Wrote 9 marks and 0 routes for the old plotter, which holds 500 and 20.
+
+    Marks kept:
+      vito.wpt  Heft søraust av Røst        -> SØ RØST   moved 0.1 m
+      vito.wpt  Heft nord-øst av Røst       -> NØ RØST   moved 0.1 m
+      vito.wpt  Heft sydvest av Røst        -> SV RØST   moved 0.7 m
+      vito.wpt  Heft aust av Røst           -> Ø RØST    moved 0.4 m
+      vito.wpt  Heft vestnordvest av Værøy  -> VNV VÆRØ  moved 0.6 m
+      vito.wpt  Heft ØNØ av Skrova 2        -> ØNØ 2     moved 0.4 m
+      vito.wpt  Sørvestre Flua              -> SV FLUA   moved 0.2 m
+      vito.wpt  Nord-øst                    -> NORD-ØST  moved 0.1 m
+      vito.wpt  Heft nordvest Skrova        -> NV SKROV  moved 0.8 m
+
+    """
+  with_tool(() => {
+    write_hex("vito.wpt", [
+      "46504c54020900000015007f7f6c2800000c08020016486566742073c3b872617573742061762052",
+      "c3b87374160060096e2800000c0802001748656674206e6f72642dc3b873742061762052c3b87374",
+      "17007f7f6f2800000c080200154865667420737964766573742061762052c3b8737418007f167128",
+      "00000c080200124865667420617573742061762052c3b8737419007f7f722800000c0802001c4865",
+      "667420766573746e6f7264766573742061762056c3a672c3b8791a000024742800000c0802001648",
+      "65667420c3984ec39820617620536b726f766120321b007f7f752800000c0802000f53c3b8727665",
+      "7374726520466c75611c002031772800000c080200094e6f72642dc3b873741d007f7f782800000c",
+      "0802001448656674206e6f72647665737420536b726f76616d025e06",
+    ])
+    expect run_command("combine vito.wpt -p old -t 25 -o shared.wpt --details")
+      == CommandResult { stdout: expected }
+  })
+}

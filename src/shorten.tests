@@ -115,6 +115,22 @@ test "\"ikkje\" becomes \"ikke\" only in a name that's too long" {
     == "Ikke ankre, IKKE sette garn her"
 }
 
+test "a compass point isn't cut into another by what's beside it" {
+  expect wreck_name("Vrak nordøst, Røst", :old) == "NØ. RØST"
+  expect wreck_name("Skrova-NNØ", :old) == "SKROVA-"
+  expect wreck_name("Værøy-sør", :old) == "VÆRØY-S"
+  expect wreck_name("Vrak NNØ123456", :old) == "123456"
+  expect wreck_name("Vrak 200m/nordaust", :old) == "200M/NØ"
+  expect wreck_name("NNØ SSV VNV", :old) == "NNØ SSV"
+}
+
+test "a word that only looks like a compass point is trimmed like any other" {
+  expect wreck_name("Nordøstbåen Røst", :old) == "NOR RØST"
+  expect wreck_name("Nord-Fugløy lykt", :old) == "NOR LYKT"
+  expect wreck_name("Naust ved Røst", :old) == "NAU RØST"
+  expect wreck_name("Østvest Røst", :old) == "ØST RØST"
+}
+
 test "the new plotter's limit is in bytes" {
   expect wreck_name("å".repeat(17), :new) == "å".repeat(16)
 }

@@ -306,3 +306,90 @@ test "no sign beside \"ikke\" hides it" {
     expect says_ikke(shorten(words_of("Ankre{sign}ikke{sign}her", plotter), "Vrak", plotter, room))
   }
 }
+
+table Point | initials: Str | spelled: Str {
+  n         | "N"           | "nord"
+  nne       | "NNØ"         | "nord-nord-øst"
+  ne        | "NØ"          | "nord-øst"
+  ene       | "ØNØ"         | "øst-nord-øst"
+  e         | "Ø"           | "øst"
+  ese       | "ØSØ"         | "øst-sør-øst"
+  se        | "SØ"          | "sør-øst"
+  sse       | "SSØ"         | "sør-sør-øst"
+  s         | "S"           | "sør"
+  ssw       | "SSV"         | "sør-sør-vest"
+  sw        | "SV"          | "sør-vest"
+  wsw       | "VSV"         | "vest-sør-vest"
+  w         | "V"           | "vest"
+  wnw       | "VNV"         | "vest-nord-vest"
+  nw        | "NV"          | "nord-vest"
+  nnw       | "NNV"         | "nord-nord-vest"
+}
+
+// Returns the point's initials, and every way that the ticket has to spell it out.
+fn Point.spellings(self) -> List<Text> {
+  var spellings: List<Text> = [@spelled]
+  if @spelled.ends_with("st") { spellings.push("{@spelled}re") }
+  for (from, to) in [("sør", "syd"), ("øst", "aust"), ("-", "")] {
+    // Each of these can be in a point twice, so it's changed at either place, and at both.
+    for spelled in copy spellings {
+      (start, some(rest)) = spelled.cut_text(from) else continue
+      spellings.push("{start}{to}{rest}")
+      spellings.push_unique("{start}{from}{rest.replace(from, to)}")
+      spellings.push_unique(spelled.replace(from, to))
+    }
+  }
+
+  spellings + [copy @initials]
+}
+
+expect Point.ene.spellings().size == 2 * 4 * 4 + 1
+
+test "every spelling of every compass point is cut to its initials, which outlast words" {
+  (point, plotter) = (each(Point.all), each(Plotter.all))
+  for spelled in point.spellings() {
+    for name in ["Vrak {spelled} av Skrova 123", "Vrak Skrova {unicode.upper(spelled)} 123"] {
+      expect shorten(words_of(name, plotter), "Vrak", plotter, 8) == "{point.initials} 123"
+    }
+  }
+}
+
+// None of these has a letter that a compass point has, apart from the e in "ikke".
+table Filler | spelled: Str {
+  word       | "Klipp "
+  tiny_word  | "km "
+  warning    | "ikke "
+  number     | "105 "
+  depth      | "7m "
+}
+
+type Fillers = List<Filler> where it.size <= 6
+
+fn compass_letters(name: Str) -> List<Char> {
+  unicode.lower(name)
+    .replace("ikke", "")
+    .char_list()
+    .filter(letter => "nordsøyautve".contains("{letter}"))
+}
+
+test "a compass point is whole, or its initials, or gone, whatever is around it" (
+  around: (Fillers, Fillers),
+  gaps: (Gap, Gap),
+  point: Point,
+  plotter: Plotter,
+  room: NumberedRoom,
+) {
+  before = around.0.map(filler => filler.spelled).join("").trim_end() + gaps.0.spelled
+  after = gaps.1.spelled + around.1.map(filler => filler.spelled).join("")
+
+  // One direction and a hyphen may begin a place name, which is trimmed like any word.
+  if point.initials.char_count() == 1 and gaps.1 is :hyphen { return }
+
+  for spelled in point.spellings() {
+    short = shorten(words_of(before + spelled + after, plotter), "Vrak", plotter, room)
+    left = compass_letters(short)
+    expect left.is_empty()
+      or left == compass_letters(spelled)
+      or left == compass_letters(point.initials)
+  }
+}

@@ -21,6 +21,8 @@ None.
 9. A file written with `--spare N` has room for at least N more marks, and the report says truly how
    many.
 10. A name that says "ikke" still says it, however it's shortened or numbered.
+11. A short name never cuts a compass point or a number into another, or joins two numbers, apart from
+    a date and a first number that's longer than the plotter's whole name.
 
 ## Other rules
 Options
@@ -110,6 +112,12 @@ Names
 - A name's first "ikke", in any case and with anything but a letter beside it, stays whole and in its
   place, and outlasts even the numbers. A later one is a word like any other. In a name that's too
   long, "ikkje" becomes "ikke".
+- The sixteen compass points are spelled with nord, sør or syd, øst or aust, and vest, with or without
+  hyphens, and may end in østre, austre or vestre. "Nordre", "søre", "søndre" and the initials count
+  too. Initials outlast ordinary words, and are kept whole or left out.
+- A compass point that's joined to another word or a number, as in `Værøy-sør`, is cut to its initials
+  only when trimming reaches it. One direction and a hyphen that begin a word, as in `Nord-Fugløy`,
+  are part of a place name.
 - A blank name becomes the Norwegian word for its kind, or "Rute". So does one that's blank once
   it's shortened.
 - Names that clash, whatever their case, get #2, #3 and so on. A name that fits as it is stays with

@@ -2,8 +2,8 @@
 import unicode
 import ./plotter { Plotter, old_byte }
 import ./tokens {
-  Token, Word, has_essentials, has_number, is_number_joint, letter_count, needs_gap, read_tokens,
-  space, text_of, would_run_together,
+  Token, Word, has_essentials, has_number, is_bearing, is_number_joint, letter_count, needs_gap,
+  read_tokens, space, text_of, would_run_together,
 }
 
 // Returns the name's words, in characters that the plotter can show.
@@ -86,18 +86,6 @@ pub fn fits(name: Str, plotter: Plotter, room: Int) -> Bool {
   }
 }
 
-table compass_point(word: Str) -> Str? {
-  "nord" or "nordre"           => "N"
-  "sør" or "søre" or "søndre"  => "S"
-  "øst" or "østre" or "austre" => "Ø"
-  "vest" or "vestre"           => "V"
-  "nordøst"                    => "NØ"
-  "nordvest"                   => "NV"
-  "sørøst"                     => "SØ"
-  "sørvest"                    => "SV"
-  else                         => none
-}
-
 const small_words: List<Text> = ["av", "for", "fra", "i", "og", "på", "til", "ved"]
 
 // A word isn't trimmed to fewer letters than this.
@@ -130,9 +118,12 @@ pub fn shorten(words: [Text], generic: Str, plotter: Plotter, room: Size) -> Tex
 // first number are always left, even if they don't fit.
 fn squeezed(words: [Word], generic: Str, plotter: Plotter, room: Size) -> List<Token> {
   var short = without(words, word => small_words.has(unicode.lower(word)))
-  short = read_tokens(
-    short.map(word => copy compass_point(unicode.lower(text_of(word))) else text_of(word))
-  )
+  for edit word in short {
+    if is_bearing(word) {
+      for edit token in word { _ = token.abbreviate() }
+    }
+  }
+
   if not fits(name_of(short), plotter, room) {
     short = without(short, word => unicode.equals_no_case(word, generic))
   }
@@ -198,7 +189,7 @@ fn drop_word(edit words: List<Word>) -> Bool {
 
 // Numbers and compass points are spared, since they tell one mark from its neighbor.
 fn is_ordinary(word: Word) -> Bool {
-  letter_count(word) >= shortest_word and not has_essentials(word)
+  letter_count(word) >= shortest_word and not has_essentials(word) and not is_bearing(word)
 }
 
 // Even the shortest words go before a number or the warning does. Returns false if none can go.
@@ -221,8 +212,11 @@ fn shortest(take word: Word) -> Word {
   word
 }
 
+// A word that's just a compass point loses only the signs beside it.
 fn next_to_trim(word: Word) -> Size? {
-  if has_number(word) or letter_count(word) <= shortest_word { none } else { last_spare(word) }
+  if has_number(word) or letter_count(word) <= shortest_word { return none }
+  at = try last_spare(word)
+  if word[at].is_initials() and is_bearing(word) { last_spare(word[..at]) } else { at }
 }
 
 // The last resort. It cuts from the end, around the numbers and the warning, and then drops whole
@@ -253,10 +247,12 @@ fn is_spare(tokens: [Token], at: Size) -> Bool {
   if tokens[at].role is :number | :warning | :space { return false }
   before = tokens.get(at - 1) else return true
   after = tokens.get(at + 1) else return true
-  not needs_gap(before, after)
+  letter_count(tokens[at..at + 1]) > 1 or not needs_gap(before, after)
 }
 
+// Removes a token, unless it can be cut to its initials.
 fn cut(edit tokens: List<Token>, at: Size) {
+  if tokens[at].abbreviate() { return }
   tokens.remove(at)
   if would_run_together(tokens[..at], tokens[at..]) { tokens.insert(at, space()) }
 }

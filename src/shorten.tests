@@ -347,9 +347,10 @@ expect Point.ene.spellings().size == 2 * 4 * 4 + 1
 
 test "every spelling of every compass point is cut to its initials, which outlast words" {
   (point, plotter) = (each(Point.all), each(Plotter.all))
+  expected = "{point.initials} 123"
   for spelled in point.spellings() {
     for name in ["Vrak {spelled} av Skrova 123", "Vrak Skrova {unicode.upper(spelled)} 123"] {
-      expect shorten(words_of(name, plotter), "Vrak", plotter, 8) == "{point.initials} 123"
+      expect shorten(words_of(name, plotter), "Vrak", plotter, expected.size) == expected
     }
   }
 }

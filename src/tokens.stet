@@ -1,10 +1,12 @@
 // Reads a name as tokens, which shortening keeps whole or leaves out. It's read before anything is
-// trimmed, so what's left of a longer word is never taken for "ikke".
+// trimmed, so what's left of a longer word is never taken for "ikke" or a compass point.
 import unicode
+import ./compass { compass_point }
 
 pub type Role =
   | number
-  | warning  // The name's first "ikke".
+  | warning        // The name's first "ikke".
+  | bearing(Text)  // A compass point, with its initials.
   | letter
   | sign
   | space
@@ -29,6 +31,9 @@ fn tokens_of(runs: [Token], edit has_warning: Bool) -> Word {
         if chain.size == 3 { [Token { text: text_of(chain), role: :number }] } else { chain }
       )
       at += chain.size
+    } else if bearing_at(runs, at) is some((bearing, run_count)) {
+      tokens.push(bearing)
+      at += run_count
     } else if as_ikke(runs[at].text) is some(text) {
       tokens.append(
         if has_warning {
@@ -59,6 +64,26 @@ fn chain_of(runs: [Token], is_joint: fn(Str) -> Bool) -> [Token] {
 }
 
 pub fn is_number_joint(sign: Str) -> Bool { sign is "," | "." | "/" }
+
+fn is_hyphen(sign: Str) -> Bool { sign is "-" | "\u{2010}" | "\u{2011}" | "–" }
+
+// Returns the longest compass point that starts at this run, and the number of runs in it.
+fn bearing_at(runs: [Token], at: Size) -> (Token, Size)? {
+  if runs[at].role is not :letter { return none }
+  chain = chain_of(runs[at..], sign => is_hyphen(sign))
+
+  // A point has up to three directions, with a hyphen between each two.
+  for count in [5, 3, 1] {
+    spelled = chain.first_items(count)
+    initials = compass_point(text_of(spelled.filter(run => run.role is :letter))) else continue
+
+    // A word that begins with one direction and a hyphen is a place name, such as Nord-Fugløy.
+    if at == 0 and initials.char_count() == 1 and spelled.size < chain.size { return none }
+    return (Token { text: text_of(spelled), role: :bearing(initials) }, spelled.size)
+  }
+
+  none
+}
 
 // Returns "ikke", in the case of these letters, if they spell it or "ikkje".
 fn as_ikke(letters: Str) -> Text? {
@@ -107,6 +132,18 @@ fn role_of(letter: Str, follows_digit: Bool) -> Role {
   if unicode.is_letter(first) { :letter } else { :sign }
 }
 
+pub fn Token.is_initials(self) -> Bool {
+  @role is :bearing(initials) and unicode.equals_no_case(@text, initials)
+}
+
+// Cuts a compass point to its initials. Returns false if this isn't one that's spelled out.
+pub fn Token.abbreviate(edit self) -> Bool {
+  :bearing(initials) = @role else return false
+  if @is_initials() { return false }
+  @text = initials
+  true
+}
+
 pub fn space() -> Token { Token { text: " ", role: :space } }
 
 pub fn text_of(tokens: [Token]) -> Text {
@@ -120,6 +157,11 @@ pub fn letter_count(tokens: [Token]) -> Int {
 }
 
 pub fn has_number(tokens: [Token]) -> Bool { tokens.any(token => token.role is :number) }
+
+// Is this word one compass point, apart from any signs?
+pub fn is_bearing(word: Word) -> Bool {
+  word.count(token => token.role is not :sign) == 1 and word.any(token => token.role is :bearing(_))
+}
 
 // Numbers and the warning outlast the rest of a name.
 pub fn has_essentials(tokens: [Token]) -> Bool {

@@ -74,11 +74,15 @@ fn reservations(wishes: [Wish], plotter: Plotter) -> Map<Text, Size> {
 }
 
 // `next_number` is kept for each stem and count of digits, so no numbered name is tried twice.
+// `last_digits` saves shortening a wish again for the counts of digits that it has used up.
 type Namer {
   plotter: Plotter,
   reserved: Map<Text, Size>,
   next_number: Map<(Text, Int), Int> = Map(),
+  last_digits: Map<Wish, Digits> = Map(),
 }
+
+type Digits = Int where it >= 1
 
 fn Namer.is_reserved_for_another(self, name: Str, index: Size) -> Bool {
   @reserved.get(unicode.name_key(name)) is some(owner) and owner != index
@@ -88,12 +92,14 @@ fn Namer.is_reserved_for_another(self, name: Str, index: Size) -> Bool {
 fn Namer.numbered(edit self, wish: Wish) -> Text {
   claim @plotter == old @plotter and is_name_for(result, wish, @plotter)
 
-  for digits in 1..@plotter.name_size {
+  fewest = @last_digits.get(wish) else 1
+  for digits in fewest..@plotter.name_size {
     stem = wish.shortened(@plotter, @plotter.name_size - 1 - digits)
     edit number =
       @next_number.get_or_insert((unicode.name_key(stem), digits), max(2, Int(10).pow(digits - 1)))
     if number < Int(10).pow(digits) {
       number += 1
+      @last_digits[wish] = digits
       return "{stem}#{number - 1}"
     }
   }

@@ -1,7 +1,8 @@
 # Notes
 
 ## Open questions about the spec
-None.
+- **Should `nord øst`, with a space, be one compass point?** The ticket spells them only with or without
+  hyphens, so we take it for two, `N Ø`. A name that's short of room can then lose one of them.
 
 ## Rules that must always hold
 1. No mark ends up farther than my tolerance from where its boat put it, however many marks merge,
@@ -101,23 +102,23 @@ Names
 - The old plotter drops `'` and `’`, but gets a space where that would join two numbers, or join
   "ikke" to its neighbor. So `12'5` and `12''5` are `12 5`, and `09',5` is `09 .5`.
 - Neither plotter gets control or invisible characters.
-- A name that's too long loses small words such as "ved", and has compass points cut to initials.
-  Then it loses the word for its own kind, such as "Vrak", and then words are dropped or trimmed.
-  Numbers go last, even inside a word, and go whole, from the end. Digits are lost only from a
-  first number that's longer than the plotter's whole name, and then only when it stands alone.
-- If the first number has no room beside a `#2` or "ikke", the name is shortened as if it had none. One
-  inside a word leaves a space, and signs that are left with no letter go too.
-- Two runs of digits joined by a comma, point or slash are one number, as is `1½` on the new plotter.
-  Of three or more, as in a date, each run is a number.
+- A name that's too long loses small words such as "ved", has compass points cut to initials, and has
+  "ikke" for "ikkje". Then it loses the word for its own kind, such as "Vrak", and then words are
+  dropped or trimmed. Numbers go last, even inside a word, and go whole, from the end.
 - A name's first "ikke", in any case and with anything but a letter beside it, stays whole and in its
-  place, and outlasts even the numbers. A later one is a word like any other. In a name that's too
-  long, "ikkje" becomes "ikke".
+  place, and outlasts even the numbers. A later one is a word like any other.
 - The sixteen compass points are spelled with nord, sør or syd, øst or aust, and vest, with or without
   hyphens, and may end in østre, austre or vestre. "Nordre", "søre", "søndre" and the initials count
   too. Initials outlast ordinary words, and are kept whole or left out.
-- A compass point that's joined to another word or a number, as in `Værøy-sør`, is cut to its initials
-  only when trimming reaches it. One direction and a hyphen that begin a word, as in `Nord-Fugløy`,
-  are part of a place name.
+- A compass point that's joined to another word by a sign, as in `Værøy-sør`, or to a number, is cut to
+  its initials only when trimming reaches it. One direction and a hyphen that begin a word, as in
+  `Nord-Fugløy`, are part of a place name.
+- Two runs of digits joined by a comma, point or slash are one number, as is `1½` on the new plotter.
+  Of three or more, as in a date, each run is a number.
+- If the first number has no room beside a `#2` or "ikke", the name is shortened as if it had no
+  numbers. One inside a word leaves a space, and signs that it leaves with no letter go too.
+- Digits are lost only from a first number that's longer than the plotter's whole name, and then only
+  when it stands alone. They go from its end, so `68,1502345` is `68.15023`.
 - A blank name becomes the Norwegian word for its kind, or "Rute". So does one that's blank once
   it's shortened.
 - Names that clash, whatever their case, get #2, #3 and so on. A name that fits as it is stays with

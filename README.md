@@ -119,6 +119,28 @@ If that isn't enough, **a route that no longer fits is left out whole,** and lis
 leaves goes to later routes and other places. The hazards inside your area never give way. If they
 don't leave the room, you get no file, and the message says how far to lower `--spare`.
 
+## Short names
+
+The old plotter has 8 letters for a name, and the new one 32 bytes. A name that doesn't fit is
+shortened, and one that clashes gets #2, #3 and so on. It keeps its first "ikke" above all, and then
+its numbers. A number, or a compass point's initials, stays or goes whole.
+
+| The boat's name for snagged gear | On the old plotter | A second of that name |
+|-|-|-|
+| `Ikke ankre nord` | `IKKE N` | `IKKE N#2` |
+| `Heft søraust av Røst` | `SØ RØST` | `SØ RØS#2` |
+| `Heft 1987 0,75 nm` | `1987` | `1987#2` |
+| `Heft 20240109` | `20240109` | `HEFT#2` |
+| `Heft 12'5` | `12 5` | `12 5#2` |
+
+**Look through the names with `--details`,** since there are limits:
+- No other word of warning is protected, such as "aldri" or "forbudt". Nor is the word that "ikke" is
+  about, so `Ikkje trål her` is `IKKE HER`.
+- A place name such as `Nordøstbåen` or `Nord-Fugløy` is trimmed like any word.
+- The old plotter loses a sign such as `½`.
+- A date such as `12.03.2024` can lose its last parts, and a first number that's longer than the
+  plotter's whole name can lose its last digits.
+
 ## How sure it is
 
 Below, a *place* is the marks that merged into one, and it's *inside* if any of them is in your area.
@@ -172,7 +194,8 @@ files' bytes and whether two paths are one file, and they use these parts, which
 - The search for hazards near a leg, which finds all within 500 m and none beyond 505 m. Its measure
   is compared with a simulated boat's, on legs up to half way round the Earth. Whole runs are compared
   with a plain model, and checked on thirty full files.
-- How a name is spelled and shortened, that it keeps its numbers, and which names count as the same.
+- How a name is spelled and shortened, and which names count as the same. Generated names check that
+  "ikke" is kept, that no number or compass point is cut into another, and that no numbers are joined.
 - How the report's rows become text. Tests read it back, and match each row to the boats' files and
   the new one, for small generated fleets and for ten full files.
 

@@ -1,9 +1,5 @@
 # Notes
 
-## Open questions about the spec
-- **Should `nord øst`, with a space, be one compass point?** The ticket spells them only with or without
-  hyphens, so we take it for two, `N Ø`. A name that's short of room can then lose one of them.
-
 ## Rules that must always hold
 1. No mark ends up farther than my tolerance from where its boat put it, however many marks merge,
    and counting the rounding to the plotter's units. It never becomes another kind of mark.

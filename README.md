@@ -136,6 +136,7 @@ its numbers. A number, or a compass point's initials, stays or goes whole.
 **Look through the names with `--details`,** since there are limits:
 - No other word of warning is protected, such as "aldri" or "forbudt". Nor is the word that "ikke" is
   about, so `Ikkje trål her` is `IKKE HER`.
+- `nord øst`, with a space, is two compass points, and a tight name can lose one of them.
 - A place name such as `Nordøstbåen` or `Nord-Fugløy` is trimmed like any word.
 - The old plotter loses a sign such as `½`.
 - A date such as `12.03.2024` can lose its last parts, and a first number that's longer than the

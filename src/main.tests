@@ -10,7 +10,7 @@ import ./chart { Chart, Kind, Mark, Route }
 import ./position { Position }
 import ./samples { mark, private_mark, route }
 
-fn havbris() -> Chart {
+pub fn havbris() -> Chart {
   Chart {
     marks: [
       mark("Vrak ved Storholmen", :wreck, 0),
@@ -22,7 +22,7 @@ fn havbris() -> Chart {
   }
 }
 
-fn terna() -> Chart {
+pub fn terna() -> Chart {
   Chart {
     marks: [mark("VRAK", :wreck, 10), mark("RØST", :approach, 1005), mark("HEFT", :snag, 4000)],
     routes: [route("RUNDE", [1, 2, 1])],
@@ -30,13 +30,13 @@ fn terna() -> Chart {
 }
 
 // Saves a chart as that plotter would, in its own units.
-fn write_chart(name: Str, chart: Chart, plotter: Plotter) {
+pub fn write_chart(name: Str, chart: Chart, plotter: Plotter) {
   marks = chart.marks.map(each => Mark { ..each, position: each.position.rounded(plotter.unit) })
   write_file(name, chart_file.encode(Chart { marks, routes: chart.routes }, plotter))
 }
 
 // Runs a test's commands on a machine that has the two boats' files.
-fn with_tool(scene: fn()) {
+pub fn with_tool(scene: fn()) {
   scenarios.run(main, autostart: false, () => {
     write_chart("havbris", havbris(), :new)
     write_chart("terna", terna(), :old)
@@ -44,163 +44,8 @@ fn with_tool(scene: fn()) {
   })
 }
 
-fn failure(exit_code: u8, message: Str) -> CommandResult {
+pub fn failure(exit_code: u8, message: Str) -> CommandResult {
   CommandResult { exit_code, stderr: "plotmerge: {message}\n" }
-}
-
-test "show lists a file's marks and routes" with scenarios {
-  expected = """
-    A file for the new plotter, with 4 marks and 2 routes.
-
-    Marks:
-      Vrak ved Storholmen  wreck            68°00.000'N 014°00.000'E
-      Innseiling Røst      harbor approach  68°01.000'N 014°00.000'E
-      Bestefars plass      fishing ground   68°02.000'N 014°00.000'E  private
-      Nordre bøye          turning point    68°03.000'N 014°00.000'E
-
-    Routes:
-      Hjem til Røst  Nordre bøye > Innseiling Røst
-      Ut på feltet   Innseiling Røst > Bestefars plass
-
-    """
-  with_tool(() => {
-    expect run_command("show havbris") == CommandResult { stdout: expected }
-  })
-}
-
-test "a name can't send codes to the terminal" with scenarios {
-  with_tool(() => {
-    chart = Chart { marks: [mark("a\u{1b}[2J\nb", :rock, 0)], routes: [] }
-    write_chart("odd", chart, :new)
-    expect run_command("show odd").stdout.contains("  a\u{fffd}[2J\u{fffd}b  rock")
-  })
-}
-
-test "a file that can't be read is named" with scenarios {
-  with_tool(() => {
-    write_file("notes", "hello")
-    expect run_command("show notes") == failure(2, `"notes": it isn't a plotter file`)
-    expect run_command("show x") == failure(2, `"x": no such file or folder`)
-  })
-}
-
-test "a reader that goes away ends the tool with 141" with scenarios {
-  with_tool(() => {
-    process = start_command("show havbris")
-    process.close_output()
-    expect process.wait_for_exit(1m) == 141
-  })
-}
-
-test "combine writes a file that the old plotter can read" with scenarios {
-  expected = """
-    A file for the old plotter, with 4 marks and 2 routes.
-
-    Marks:
-      STORHOLM  wreck            68°00.000'N 014°00.000'E
-      HEFT      snagged gear     68°04.000'N 014°00.000'E
-      N BØYE    turning point    68°03.000'N 014°00.000'E
-      RØST      harbor approach  68°01.000'N 014°00.000'E
-
-    Routes:
-      HJE RØST  N BØYE > RØST
-      RUNDE     RØST > HEFT > RØST
-
-    """
-  with_tool(() => {
-    expect run_command("combine havbris terna -p old -t 25 -o out").exit_code == 0
-    expect run_command("show out") == CommandResult { stdout: expected }
-  })
-}
-
-test "the report says what became of each mark and route" with scenarios {
-  report = """
-    Merged 6 marks into 4 places. The farthest move is 18.6 m.
-    Wrote 4 marks and 2 routes for the old plotter, which holds 500 and 20.
-
-    Routes left out:
-      havbris  route 2  it uses a private mark
-
-    Withheld as private:
-      havbris  1 mark, including 0 hazards
-
-    """
-  details = """
-
-    Marks kept:
-      havbris  Vrak ved Storholmen  -> STORHOLM  moved 0.0 m
-      havbris  Innseiling Røst      -> RØST      moved 0.1 m
-      havbris  Nordre bøye          -> N BØYE    moved 0.0 m
-      terna    VRAK                 -> STORHOLM  moved 18.6 m
-      terna    RØST                 -> RØST      moved 9.3 m
-      terna    HEFT                 -> HEFT      moved 0.0 m
-
-    Routes kept:
-      havbris  Hjem til Røst  -> HJE RØST
-      terna    RUNDE          -> RUNDE
-
-    """
-  with_tool(() => {
-    command = "combine havbris terna -p old -t 25 -o out"
-    expect run_command(command) == CommandResult { stdout: report }
-    expect run_command("{command} --details --replace")
-      == CommandResult { stdout: report + details }
-  })
-}
-
-test "the report lists all that a full plotter leaves out" with scenarios {
-  var marks = List.filled_by(499, n => mark("Vrak {n}", :wreck, n * 100))
-  marks.append([mark("Bøye", :turn, 0), mark("Banken", :ground, 0), mark("Havna", :approach, 0)])
-  var routes: List<Route> = [
-    route("Rundt", [0, 0]),
-    route("Lang", List.filled_by(31, n => Size(n))),
-    route("Utenfor", [499, 500]),
-    route("Lengst mulig", List.filled_by(30, n => Size(n))),
-  ]
-  for n in 1..=20 { routes.push(route("Tur {n}", [0, n])) }
-  routes.push(route("Tur 1 igjen", [0, 1]))
-
-  expected = """
-    Merged 502 marks into 502 places. The farthest move is 0.1 m.
-    Wrote 500 marks and 20 routes for the old plotter, which holds 500 and 20.
-
-    Marks left out for lack of room:
-      full  Bøye    turning point   68°00.000'N 014°00.000'E
-      full  Banken  fishing ground  68°00.000'N 014°00.000'E
-
-    Routes left out:
-      full  Rundt    it has fewer than two places after merging
-      full  Lang     no room for more than 30 stops
-      full  Utenfor  no room for its marks
-      full  Tur 20   no room for more than 20 routes
-
-    """
-  with_tool(() => {
-    write_chart("full", Chart { marks, routes }, :new)
-    expect run_command("combine full -p old -t 25 -o out") == CommandResult { stdout: expected }
-    expect run_command("combine full -p old -t 25 -o out --details --replace").stdout
-      .ends_with("Tur 1 igjen   -> TUR 1\n")
-  })
-}
-
-test "two boats with the same route share it once" with scenarios {
-  // When Midtre is first seen, only Ytre is in reach. Indre comes later, and is nearer.
-  chart = Chart {
-    marks: [
-      mark("Ytre", :turn, 0),
-      mark("Midtre", :turn, 11),
-      mark("Indre", :turn, 16),
-      mark("Havna", :approach, 500),
-    ],
-    routes: [route("Hjem", [1, 3])],
-  }
-
-  with_tool(() => {
-    write_chart("one", chart, :new)
-    write_chart("other", chart, :new)
-    expect run_command("combine one other -p old -t 25 -o out").exit_code == 0
-    expect run_command("show out").stdout.ends_with("Routes:\n  HJEM  YTRE > HAVNA\n")
-  })
 }
 
 test "a route to a private mark is listed by its number among its own file's routes"
@@ -445,15 +290,6 @@ test "a run that can't keep the rules leaves the output alone" with scenarios {
   })
 }
 
-test "the plotter and the tolerance have to be chosen" with scenarios {
-  with_tool(() => {
-    options =
-      each("terna -t 5", "terna -p old", "terna -p old -t -1", "terna -p x -t 5", "-p old -t 5")
-    expect run_command("combine {options} -o out").exit_code == 2
-    expect read_file_bytes("out") is none
-  })
-}
-
 test "an output that can't be written has its own exit code" with scenarios {
   with_tool(() => {
     expect run_command("combine terna -p old -t 5 -o nowhere/out")
@@ -484,7 +320,7 @@ test "two commands at once act as if one ran after the other" (
 }
 
 // For a file that's given byte for byte, and isn't made by `encode`.
-fn write_hex(name: Str, lines: [Text]) {
+pub fn write_hex(name: Str, lines: [Text]) {
   write_file(name, codec.from_hex(lines.join("")) else panic("that's hex"))
 }
 

@@ -1,0 +1,319 @@
+// Leaving room for new marks with --spare.
+import server/scenarios { CommandResult, read_file_bytes, run_command }
+import ../chart { Chart, Kind }
+import ../chart_file
+import ../main { failure, havbris, with_tool, write_chart, write_hex }
+import ../plotter { Plotter }
+import ../samples { mark, route }
+
+test "--spare is a whole number that's less than the marks that the plotter holds" with scenarios {
+  with_tool(() => {
+    options = each(
+      "-p old --spare 500",
+      "-p new --spare 20000",
+      "-p new --spare 99999999999999999999",
+      "-p old --spare -1",
+      "-p old --spare 2.5",
+      "-p old --spare many",
+      "-p old --spare=",
+      "-p old --spare",
+    )
+
+    refusal = run_command("combine terna -t 25 -o out {options}")
+    expect refusal.exit_code == 2 and refusal.stdout == "" and refusal.stderr.contains("--spare")
+    expect read_file_bytes("out") is none
+  })
+}
+
+test "the largest --spare leaves one mark in the file" with scenarios {
+  with_tool(() => {
+    options = each("-p old --spare 499", "-p new --spare 19999")
+    write_chart("own", Chart { marks: havbris().marks[1..], routes: [] }, :new)
+    expect run_command("combine own -t 25 {options} -o out").stdout.contains("Wrote 1 mark and")
+  })
+}
+
+test "no hazard gives way to --spare" with scenarios {
+  with_tool(() => {
+    marks = List.filled_by(501, n => mark("V", :wreck, n * 10))
+    write_chart("wrecks", Chart { marks, routes: [] }, :new)
+    command = "combine wrecks -p old -t 10 -o out"
+    expect run_command("{command} --spare 30") == failure(
+      1,
+      "there are 501 hazards after merging, and the old plotter holds 500 marks. Combine fewer files, or choose an area with --area",
+    )
+    expect run_command("{command} --spare 1 --area 68:00N,13:00E,68:04.999N,15:00E") == failure(
+      1,
+      "in the area there are 500 hazards after merging, and the old plotter holds 500 marks. Lower --spare to 0, combine fewer files, or choose a smaller area with --area",
+    )
+
+    write_chart("wrecks", Chart { marks: marks[..471], routes: [] }, :new)
+    expect run_command("{command} --spare 30") == failure(
+      1,
+      "there are 471 hazards after merging, and the old plotter holds 500 marks. Lower --spare to 29, combine fewer files, or choose an area with --area",
+    )
+    expect read_file_bytes("out") is none
+    expect run_command("{command} --spare 29").stdout.contains("Wrote 471 marks")
+  })
+}
+
+test "a route gives way to --spare whole, and the room that it leaves is used" with scenarios {
+  chart = Chart {
+    marks: [
+      mark("Havna", :approach, 0),
+      mark("Bøye", :turn, 1000),
+      mark("Feltet", :ground, 3000),
+      mark("Flua", :rock, 2000),
+      mark("Bukta", :anchorage, -500),
+      mark("Vika", :anchorage, -900),
+    ],
+    routes: [route("Ut", [0, 1, 2]), route("Inn", [0, 5])],
+  }
+
+  left_out = """
+    Routes left out:
+      own  Ut  no room for its marks
+
+    """
+  contents = """
+    A file for the old plotter, with 3 marks and 1 route.
+
+    Marks:
+      HAVNA  harbor approach  68°00.000'N 014°00.000'E
+      VIKA   anchorage        67°59.100'N 014°00.000'E
+      BUKTA  anchorage        67°59.500'N 014°00.000'E
+
+    Routes:
+      INN  HAVNA > VIKA
+
+    """
+  with_tool(() => {
+    write_chart("own", chart, :new)
+    command = "combine own -p old -t 25 --area 67:00N,13:00E,68:00N,15:00E -o out --replace"
+    expect run_command("{command} --spare 495").stdout.contains("Wrote 5 marks and 2 routes")
+
+    // The first route's three stops would fit, but not with its rock.
+    expect run_command("{command} --spare 497").stdout.ends_with(left_out)
+    expect run_command("show out") == CommandResult { stdout: contents }
+  })
+}
+
+// Together they have two hazards, a route with two stops, and five other places.
+fn write_nine_places() {
+  write_hex("havbris.wpt", [
+    "46504c5401000700010024003e2a10000c160007005356494e472020200025003e2f00000c1a7006",
+    "0053454946454c54200026003e3370000c1f2001005652414b203120200027003e417f000c5c1007",
+    "0059545245202020200028003e4f7f000c6318040042414c4c535441440029003e3820000c240005",
+    "0056494b4120202020002a003e1e58000c097f06004547474120202020484a454d20202020020027",
+    "002803685252",
+  ])
+  write_hex("terna.wpt", [
+    "46504c5401000300000005003e1e58000c097f060042414b4b454e20200006003e2560000c111003",
+    "00464c5541202020200007003e3118000c030004005245494e452020201e021355",
+  ])
+}
+
+test "the marks that got room last give way to --spare, on either plotter" with scenarios {
+  for_old = """
+    Merged 10 marks into 9 places. The farthest move is 0.0 m.
+    Wrote 7 marks and 1 route for the old plotter, which holds 500 and 20.
+    Left room for 493 more marks.
+
+    Marks left out for lack of room:
+      havbris.wpt  SVING    turning point   67°54.000'N 013°12.064'E
+      havbris.wpt  SEIFELT  fishing ground  67°55.264'N 013°13.200'E
+
+    """
+  contents = """
+    A file for the old plotter, with 7 marks and 1 route.
+
+    Marks:
+      VRAK 1    wreck            67°56.400'N 013°14.400'E
+      FLUA      rock             67°52.800'N 013°10.800'E
+      YTRE      turning point    67°59.999'N 013°30.000'E
+      BALLSTAD  harbor approach  68°03.583'N 013°31.800'E
+      REINE     harbor approach  67°55.800'N 013°07.200'E
+      VIKA      anchorage        67°57.600'N 013°15.648'E
+      EGGA      fishing ground   67°51.000'N 013°08.863'E
+
+    Routes:
+      HJEM  YTRE > BALLSTAD
+
+    """
+  for_new = """
+    Merged 10 marks into 9 places. The farthest move is 0.1 m.
+    Wrote 6 marks and 1 route for the new plotter, which holds 20,000 and 500.
+    Left room for 19,994 more marks.
+
+    Marks left out for lack of room:
+      havbris.wpt  SVING    turning point   67°54.000'N 013°12.064'E
+      havbris.wpt  SEIFELT  fishing ground  67°55.264'N 013°13.200'E
+      havbris.wpt  EGGA     fishing ground  67°51.000'N 013°08.863'E
+      terna.wpt    BAKKEN   fishing ground  67°51.000'N 013°08.863'E
+
+    """
+  with_tool(() => {
+    write_nine_places()
+    expect run_command("combine havbris.wpt terna.wpt -p old -t 25 --spare 493 -o out.wpt")
+      == CommandResult { stdout: for_old }
+    expect run_command("show out.wpt") == CommandResult { stdout: contents }
+    expect run_command(
+      "combine havbris.wpt terna.wpt -p new -t 25 --spare 19994 -o out.wpt --replace"
+    ) == CommandResult { stdout: for_new }
+  })
+}
+
+test "the report gives the room that's really left, even for --spare 0" with scenarios {
+  both = """
+    Merged 10 marks into 9 places. The farthest move is 0.0 m.
+    Wrote 9 marks and 1 route for the old plotter, which holds 500 and 20.
+    Left room for 491 more marks.
+
+    """
+  one = """
+    Merged 3 marks into 3 places. The farthest move is 0.0 m.
+    Wrote 3 marks and 0 routes for the old plotter, which holds 500 and 20.
+    Left room for 497 more marks.
+
+    """
+  with_tool(() => {
+    write_nine_places()
+    expect run_command("combine havbris.wpt terna.wpt -p old -t 25 --spare 30 -o out.wpt")
+      == CommandResult { stdout: both }
+    expect run_command("combine terna.wpt -p old -t 25 --spare 0 -o out.wpt --replace")
+      == CommandResult { stdout: one }
+  })
+}
+
+test "the room that's left comes before the lines about the area" with scenarios {
+  expected = """
+    Merged 10 marks into 9 places. The farthest move is 0.0 m.
+    Wrote 4 marks and 0 routes for the old plotter, which holds 500 and 20.
+    Left room for 496 more marks.
+    Left out 2 places and 1 route outside the area.
+
+    Area:
+      67°48.000'N 013°00.000'E  67°59.000'N 013°20.000'E  7 places
+
+    Marks left out for lack of room:
+      havbris.wpt  SVING    turning point   67°54.000'N 013°12.064'E
+      havbris.wpt  SEIFELT  fishing ground  67°55.264'N 013°13.200'E
+      havbris.wpt  EGGA     fishing ground  67°51.000'N 013°08.863'E
+      terna.wpt    BAKKEN   fishing ground  67°51.000'N 013°08.863'E
+
+    """
+  with_tool(() => {
+    write_nine_places()
+    expect run_command(
+      "combine havbris.wpt terna.wpt -p old -t 25 --spare 496 --area 67:48N,13:00E,67:59N,13:20E -o out.wpt"
+    ) == CommandResult { stdout: expected }
+  })
+}
+
+test "a fleet that would fill the plotter leaves just the room that was asked for" with scenarios {
+  marks = List.filled_by(501, n => mark("Felt {n}", :ground, n * 100))
+  (spare, written, room) =
+    each((0, 500, "0 more marks"), (1, 499, "1 more mark"), (30, 470, "30 more marks"))
+  with_tool(() => {
+    write_chart("full", Chart { marks, routes: [] }, :new)
+    expect run_command("combine full -p old -t 25 --spare {spare} -o out").stdout.contains(
+      "which holds 500 and 20.\nLeft room for {room}.\n\nMarks left out for lack of room:"
+    )
+    expect run_command("show out").stdout.contains("with {written} marks")
+  })
+}
+
+// The spots are 111.5 m apart, so a route that leaves the area often has hazards to bring.
+type Spot = Int where 0 <= it <= 40
+type Room = Int where 1 <= it <= 12
+type Sightings = List<(Kind, Spot)> where it.size <= 30
+type Voyages = List<(Spot, Spot, Spot)> where it.size <= 25
+
+// The first mark is inside the area.
+fn chart_of(sightings: Sightings, voyages: Voyages) -> Chart {
+  marks = [mark("Havna", :approach, 0)]
+    + sightings.map(((kind, spot)) => mark("Plass {spot}", kind, spot * 60))
+  routes = voyages.map(((a, b, c)) => route("Tur", [a, b, c].map(stop => Size(stop % marks.size))))
+  Chart { marks, routes }
+}
+
+fn saved_chart(name: Str) -> Chart {
+  chart_file.decode(read_file_bytes(name) else panic("it was written")).chart
+}
+
+test "a run with --spare differs from one without it only as far as it has to" (
+  sightings: Sightings,
+  voyages: Voyages,
+  plotter: Plotter,
+  room: Room,
+  has_area: Bool,
+) with scenarios {
+  holds = if plotter is :old { 500 } else { 20_000 }
+  area = if has_area { " --area 67:00N,13:00E,68:01.23N,15:00E" } else { "" }
+  is_inside_up_to = samples.north(if has_area { 1230 } else { 9999 }).latitude
+  command = "combine own -p {plotter.name} -t 25{area}"
+  with_tool(() => {
+    write_chart("own", chart_of(sightings, voyages), :new)
+    plain = run_command("{command} -o full")
+    full = saved_chart("full")
+    run = run_command("{command} --spare {holds - room} -o out")
+    inside = full.marks.filter(each => each.position.latitude <= is_inside_up_to)
+    hazards = inside.filter(each => each.kind is :wreck | :snag | :rock)
+    if hazards.size > room {
+      expect run.exit_code == 1 and run.stderr.contains("Lower --spare to {holds - hazards.size},")
+      expect read_file_bytes("out") is none
+      return
+    }
+
+    written = saved_chart("out")
+    left = holds - written.marks.size
+    line = "Left room for {left.with_commas()} more marks."
+    expect run.exit_code == 0 and left >= holds - room and run.stdout.lines()[2] == line
+    if full.marks.size <= room {
+      expect read_file_bytes("out") == read_file_bytes("full")
+      expect run.stdout.replace("{line}\n", "") == plain.stdout
+      return
+    }
+
+    // Names that clash are numbered anew, so marks are compared without them.
+    kept = written.marks.map(each => (each.kind, each.position))
+    expect kept[..hazards.size] == hazards.map(each => (each.kind, each.position))
+    expect written.marks.size == room or inside.all(each => kept.has((each.kind, each.position)))
+    is_route_reached = full.routes.any(each => each.stops.any(stop => stop >= room))
+      or full.marks[room..].any(each => each.kind is :wreck | :snag | :rock)
+    if is_route_reached {
+      expect run.stdout.contains("no room for its marks")
+    } else {
+      expect kept == full.marks[..room].map(each => (each.kind, each.position))
+      expect written.routes == full.routes
+    }
+  })
+}
+
+test "a repeated --spare takes its last value, and a route that no longer fits is left out whole"
+    with scenarios {
+  expected = """
+    Merged 6 marks into 6 places. The farthest move is 0.6 m.
+    Wrote 3 marks and 0 routes for the old plotter, which holds 500 and 20.
+    Left room for 497 more marks.
+
+    Marks left out for lack of room:
+      vito.wpt  Ytre   turning point  67°49.800'N 013°30.025'E
+      vito.wpt  Sving  turning point  67°50.375'N 013°30.025'E
+      vito.wpt  Indre  turning point  67°51.000'N 013°30.025'E
+
+    Routes left out:
+      vito.wpt  Hjem  no room for its marks
+
+    """
+  with_tool(() => {
+    write_hex("vito.wpt", [
+      "46504c5402060001000f007f7f6c2800000c080100045672616b100060096e2800000c0807000459",
+      "74726511007f7f6f2800000c080700055376696e6712007f16712800000c08070005496e64726513",
+      "007f7f722800000c080600044567676114000024742800000c0806000642616b6b656e04486a656d",
+      "0310001100120074394b09",
+    ])
+    expect run_command("combine vito.wpt -p old -t 25 --spare 0 --spare 497 -o shared.wpt")
+      == CommandResult { stdout: expected }
+  })
+}

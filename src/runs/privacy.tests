@@ -26,6 +26,18 @@ test "a route to a private mark is listed by its number among its own file's rou
   })
 }
 
+// Combines each chart with terna's, and expects the very same output, file and exit code.
+fn expect_same_run(one: Chart, other: Chart, options: Str, exit_code: u8) {
+  command = "combine own terna {options} -o out --details --replace"
+  with_tool(() => {
+    write_chart("own", one, :new)
+    first = (run_command(command), read_file_bytes("out"))
+    write_chart("own", other, :new)
+    expect (run_command(command), read_file_bytes("out")) == first
+    expect first.0.exit_code == exit_code
+  })
+}
+
 // A private mark may have a shared mark's name, be at the same place, or be too exact to store.
 table Disguise | title: Str {
   own_name     | "Hemmelig"
@@ -43,14 +55,8 @@ test "nothing that a run prints or saves depends on a private mark's name or pos
 ) with scenarios {
   one = secrets.map(((secret, _, _)) => secret)
   other = secrets.map(((secret, disguise, offset)) => Secret { ..secret, disguise, offset })
-  command = "combine own terna -p {plotter.name} -t {if is_refused { 0 } else { 25 }} -o out --details --replace"
-  with_tool(() => {
-    write_chart("own", havbris_with(one), :new)
-    first = (run_command(command), read_file_bytes("out"))
-    write_chart("own", havbris_with(other), :new)
-    expect (run_command(command), read_file_bytes("out")) == first
-    expect first.0.exit_code == if is_refused { 1 } else { 0 }
-  })
+  options = "-p {plotter.name} -t {if is_refused { 0 } else { 25 }}"
+  expect_same_run(havbris_with(one), havbris_with(other), options, if is_refused { 1 } else { 0 })
 }
 
 // The area ends between the private wrecks' positions, or else it holds nothing but some of them.
@@ -67,14 +73,8 @@ test "with an area, nothing that a run prints or saves depends on where a privat
     "68:00.015N,13:00E,68:01.002N,15:00E"
   }
 
-  command = "combine own terna -p {plotter.name} -t 25 --area {area} -o out --details --replace"
-  with_tool(() => {
-    write_chart("own", havbris_with(one), :new)
-    first = (run_command(command), read_file_bytes("out"))
-    write_chart("own", havbris_with(other), :new)
-    expect (run_command(command), read_file_bytes("out")) == first
-    expect first.0.exit_code == if is_refused { 2 } else { 0 }
-  })
+  options = "-p {plotter.name} -t 25 --area {area}"
+  expect_same_run(havbris_with(one), havbris_with(other), options, if is_refused { 2 } else { 0 })
 }
 
 // The private marks come first, where they would give their places a name and a position.
@@ -122,13 +122,10 @@ test "nothing that a run prints or saves depends on the name of a route with a p
     other.push(if is_secret { Route { ..trip, name: other_name.title } } else { trip })
   }
 
-  tolerance = if is_refused { 0 } else { 25 }
-  command = "combine own terna -p {plotter.name} -t {tolerance} -o out --details --replace"
-  with_tool(() => {
-    write_chart("own", Chart { marks, routes: one }, :new)
-    first = (run_command(command), read_file_bytes("out"))
-    write_chart("own", Chart { marks, routes: other }, :new)
-    expect (run_command(command), read_file_bytes("out")) == first
-    expect first.0.exit_code == if is_refused { 1 } else { 0 }
-  })
+  expect_same_run(
+    Chart { marks, routes: one },
+    Chart { marks, routes: other },
+    "-p {plotter.name} -t {if is_refused { 0 } else { 25 }}",
+    if is_refused { 1 } else { 0 },
+  )
 }

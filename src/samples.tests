@@ -23,4 +23,20 @@ pub fn private_mark(name: Str, kind: Kind, units: Int) -> Mark {
   Mark { ..mark(name, kind, units), is_private: true }
 }
 
+pub fn mark_at(name: Str, kind: Kind, latitude: F64, longitude: F64) -> Mark {
+  Mark { name, kind, position: at(latitude, longitude) }
+}
+
+// The position is in thousandths of a minute north and east of 67°N 13°E.
+pub fn off_reine(name: Str, kind: Kind, north: Int, east: Int) -> Mark {
+  Mark {
+    name,
+    kind,
+    position: Position {
+      latitude: (67 * 60_000 + north) * 500,
+      longitude: (13 * 60_000 + east) * 500,
+    },
+  }
+}
+
 pub fn route(name: Str, stops: [Size]) -> Route { Route { name, stops } }

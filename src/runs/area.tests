@@ -1,9 +1,8 @@
 // Keeping to one stretch of sea with --area.
 import server/scenarios { CommandResult, read_file_bytes, run_command }
-import ../chart { Chart, Kind, Mark }
-import ../main { failure, with_tool, write_chart, write_hex }
-import ../position { Position }
-import ../samples { mark, route }
+import ../chart { Chart, Mark }
+import ../main { failure, with_tool, write_chart }
+import ../samples { mark, off_reine, route }
 
 test "an area that's no box, or has no shared mark, is refused" with scenarios {
   with_tool(() => {
@@ -75,6 +74,31 @@ test "the report counts what the area left out, and what each route brought" wit
 
 test "a place is inside if any of its marks is, and a private route is listed wherever it lies"
     with scenarios {
+  havbris = Chart {
+    marks: [
+      off_reine("STORVRAK", :wreck, 55_008, 20_000),
+      off_reine("KANTEN", :rock, 61_000, 20_000),
+      off_reine("UTENFOR", :wreck, 61_001, 20_000),
+      off_reine("HEFT 1", :snag, 61_005, 24_991),
+      off_reine("REINE", :approach, 56_032, 12_064),
+      off_reine("BUKTA", :anchorage, 57_056, 13_983),
+      off_reine("BALLSTAD", :approach, 64_000, 32_032),
+      off_reine("NAPP", :approach, 68_064, 28_000),
+      Mark { ..off_reine("GULLET", :ground, 52_000, 22_048), is_private: true },
+      Mark { ..off_reine("SILDA", :ground, 69_983, 34_975), is_private: true },
+    ],
+    routes: [route("TIL BUKT", [4, 5]), route("TIL NAPP", [6, 7]), route("TIL SILD", [6, 9])],
+  }
+
+  terna = Chart {
+    marks: [
+      off_reine("GARN", :snag, 60_997, 24_991),
+      off_reine("BALLSTAD", :approach, 64_000, 32_032),
+      off_reine("NAPP", :approach, 68_064, 28_000),
+    ],
+    routes: [route("NORDOVER", [1, 2])],
+  }
+
   expected = """
     Merged 11 marks into 8 places. The farthest move is 14.9 m.
     Wrote 5 marks and 1 route for the old plotter, which holds 500 and 20.
@@ -102,20 +126,8 @@ test "a place is inside if any of its marks is, and a private route is listed wh
 
     """
   with_tool(() => {
-    write_hex("havbris.wpt", [
-      "46504c5401000a00030006003e2e00000c3500010053544f525652414b0007003e4568000c350003",
-      "004b414e54454e20200008003e4569000c350001005554454e464f52200009003e456d000c487f02",
-      "004845465420312020000b003e3200000c160004005245494e45202020000c003e3600000c1d7f05",
-      "0042554b5441202020000e003e5120000c6400040042414c4c53544144000f003e6100000c544004",
-      "004e415050202020200010003e2240000c3d00060147554c4c455420200011003e687f000c6f7f06",
-      "0153494c444120202054494c2042554b5402000b000c54494c204e41505002000e000f54494c2053",
-      "494c4402000e00116b631935",
-    ])
-    write_hex("terna.wpt", [
-      "46504c5401000300010001003e4565000c487f02004741524e202020200002003e5120000c640004",
-      "0042414c4c535441440003003e6100000c544004004e415050202020204e4f52444f564552020002",
-      "00031d26047b",
-    ])
+    write_chart("havbris.wpt", havbris, :old)
+    write_chart("terna.wpt", terna, :old)
     expect run_command(
       "combine havbris.wpt terna.wpt -p old -t 25 --area 67:50N,13:10E,68:01N,13:30E -o reine.wpt --details"
     ) == CommandResult { stdout: expected }
@@ -123,6 +135,23 @@ test "a place is inside if any of its marks is, and a private route is listed wh
 }
 
 test "a route leaves the area with its hazards, from one box or from three" with scenarios {
+  vito = Chart {
+    marks: [
+      off_reine("BAKOM", :rock, 64_224, 32_300),
+      off_reine("REINE", :approach, 56_032, 12_064),
+      off_reine("VENDING", :turn, 56_032, 32_032),
+      off_reine("BALLSTAD", :approach, 64_000, 32_032),
+      off_reine("MIDTVRAK", :wreck, 56_159, 26_000),
+      off_reine("FJERN", :wreck, 56_400, 23_967),
+      off_reine("TORSK", :ground, 59_999, 32_100),
+      off_reine("FLUA", :rock, 54_000, 15_000),
+      off_reine("FORBI", :rock, 64_500, 32_032),
+      Mark { ..off_reine("MITT", :snag, 61_000, 32_100), is_private: true },
+      off_reine("BUKTA", :anchorage, 57_056, 13_983),
+    ],
+    routes: [route("BALLSTAD", [1, 2, 3])],
+  }
+
   one_box = """
     Merged 10 marks into 10 places. The farthest move is 0.0 m.
     Wrote 7 marks and 1 route for the old plotter, which holds 500 and 20.
@@ -172,15 +201,7 @@ test "a route leaves the area with its hazards, from one box or from three" with
 
     """
   with_tool(() => {
-    write_hex("vito.wpt", [
-      "46504c5401000b00010003003e5200000c650c030042414b4f4d2020200004003e3200000c160004",
-      "005245494e452020200005003e3200000c6400070056454e44494e47200006003e5120000c640004",
-      "0042414c4c535441440007003e327f000c4c7001004d4944545652414b0008003e3370000c447f01",
-      "00464a45524e2020200009003e417f000c64440600544f52534b202020000b003e2a10000c217803",
-      "00464c554120202020000c003e5314000c64000300464f524249202020000e003e4568000c644402",
-      "014d49545420202020000f003e3600000c1d7f050042554b544120202042414c4c53544144030004",
-      "000500066f786b48",
-    ])
+    write_chart("vito.wpt", vito, :old)
     expect run_command(
       "combine vito.wpt -p old -t 25 --area 67:50N,13:10E,68:00N,13:20E -o reine.wpt"
     ) == CommandResult { stdout: one_box }
@@ -196,18 +217,6 @@ test "a route leaves the area with its hazards, from one box or from three" with
     ) == failure(2, "there's no shared mark inside --area")
     expect read_file_bytes("none.wpt") is none
   })
-}
-
-// The position is in thousandths of a minute north and east of 67°N 13°E.
-fn off_reine(name: Str, kind: Kind, north: Int, east: Int) -> Mark {
-  Mark {
-    name,
-    kind,
-    position: Position {
-      latitude: (67 * 60_000 + north) * 500,
-      longitude: (13 * 60_000 + east) * 500,
-    },
-  }
 }
 
 test "a route whose stops fit but whose hazards don't is left out" with scenarios {

@@ -2,9 +2,9 @@
 import server/scenarios { CommandResult, read_file_bytes, run_command }
 import ../chart { Chart, Kind }
 import ../chart_file
-import ../main { failure, havbris, with_tool, write_chart, write_hex }
+import ../main { failure, havbris, with_tool, write_chart }
 import ../plotter { Plotter }
-import ../samples { mark, route }
+import ../samples { mark, mark_at, off_reine, route }
 
 test "--spare is a whole number that's less than the marks that the plotter holds" with scenarios {
   with_tool(() => {
@@ -100,17 +100,30 @@ test "a route gives way to --spare whole, and the room that it leaves is used" w
 
 // Together they have two hazards, a route with two stops, and five other places.
 fn write_nine_places() {
-  write_hex("havbris.wpt", [
-    "46504c5401000700010024003e2a10000c160007005356494e472020200025003e2f00000c1a7006",
-    "0053454946454c54200026003e3370000c1f2001005652414b203120200027003e417f000c5c1007",
-    "0059545245202020200028003e4f7f000c6318040042414c4c535441440029003e3820000c240005",
-    "0056494b4120202020002a003e1e58000c097f06004547474120202020484a454d20202020020027",
-    "002803685252",
-  ])
-  write_hex("terna.wpt", [
-    "46504c5401000300000005003e1e58000c097f060042414b4b454e20200006003e2560000c111003",
-    "00464c5541202020200007003e3118000c030004005245494e452020201e021355",
-  ])
+  havbris = Chart {
+    marks: [
+      off_reine("SVING", :turn, 54_000, 12_064),
+      off_reine("SEIFELT", :ground, 55_264, 13_200),
+      off_reine("VRAK 1", :wreck, 56_400, 14_400),
+      off_reine("YTRE", :turn, 59_999, 30_000),
+      off_reine("BALLSTAD", :approach, 63_583, 31_800),
+      off_reine("VIKA", :anchorage, 57_600, 15_648),
+      off_reine("EGGA", :ground, 51_000, 8863),
+    ],
+    routes: [route("HJEM", [3, 4])],
+  }
+
+  terna = Chart {
+    marks: [
+      off_reine("BAKKEN", :ground, 51_000, 8863),
+      off_reine("FLUA", :rock, 52_800, 10_800),
+      off_reine("REINE", :approach, 55_800, 7200),
+    ],
+    routes: [],
+  }
+
+  write_chart("havbris.wpt", havbris, :old)
+  write_chart("terna.wpt", terna, :old)
 }
 
 test "the marks that got room last give way to --spare, on either plotter" with scenarios {
@@ -292,6 +305,18 @@ test "a run with --spare differs from one without it only as far as it has to" (
 
 test "a repeated --spare takes its last value, and a route that no longer fits is left out whole"
     with scenarios {
+  vito = Chart {
+    marks: [
+      mark_at("Vrak", :wreck, 67.8199167, 13.500416),
+      mark_at("Ytre", :turn, 67.83, 13.500416),
+      mark_at("Sving", :turn, 67.8395775, 13.500416),
+      mark_at("Indre", :turn, 67.8499967, 13.500416),
+      mark_at("Egga", :ground, 67.8592383, 13.500416),
+      mark_at("Bakken", :ground, 67.8700032, 13.500416),
+    ],
+    routes: [route("Hjem", [1, 2, 3])],
+  }
+
   expected = """
     Merged 6 marks into 6 places. The farthest move is 0.6 m.
     Wrote 3 marks and 0 routes for the old plotter, which holds 500 and 20.
@@ -307,12 +332,7 @@ test "a repeated --spare takes its last value, and a route that no longer fits i
 
     """
   with_tool(() => {
-    write_hex("vito.wpt", [
-      "46504c5402060001000f007f7f6c2800000c080100045672616b100060096e2800000c0807000459",
-      "74726511007f7f6f2800000c080700055376696e6712007f16712800000c08070005496e64726513",
-      "007f7f722800000c080600044567676114000024742800000c0806000642616b6b656e04486a656d",
-      "0310001100120074394b09",
-    ])
+    write_chart("vito.wpt", vito, :new)
     expect run_command("combine vito.wpt -p old -t 25 --spare 0 --spare 497 -o shared.wpt")
       == CommandResult { stdout: expected }
   })

@@ -1,6 +1,9 @@
 // The names that marks and routes get in the combined file.
 import server/scenarios { CommandResult, run_command }
-import ../main { with_tool, write_hex }
+import ../chart { Chart }
+import ../main { with_tool, write_chart, write_hex }
+import ../plotter { Plotter }
+import ../samples { mark_at, route }
 
 test "Polish and Sámi names reach the old plotter whole" with scenarios {
   expected = """
@@ -23,179 +26,134 @@ test "Polish and Sámi names reach the old plotter whole" with scenarios {
   })
 }
 
-test "a decimal number in a name stays or goes whole" with scenarios {
-  expected = """
-    Merged 6 marks into 6 places. The farthest move is 0.7 m.
-    Wrote 6 marks and 1 route for the old plotter, which holds 500 and 20.
+// A name in the boat's file, and what it becomes.
+type Renaming = (Text, Text)
+
+// The named marks lie at these latitudes in turn, too far apart to merge. Beside each is how many
+// meters the old plotter's units move it.
+const spots: List<(F64, Text)> = [
+  (67.8199167, "0.1"),
+  (67.8300000, "0.1"),
+  (67.8395775, "0.7"),
+  (67.8499967, "0.4"),
+  (67.8592383, "0.6"),
+  (67.8700032, "0.4"),
+  (67.8788991, "0.2"),
+  (67.8900000, "0.1"),
+  (67.8985599, "0.8"),
+]
+
+// Combines a file with these names, and checks the whole report. The marks are snagged gear.
+fn expect_names(plotter: Plotter, marks: [Renaming], routes: [Renaming] = []) {
+  chart = Chart {
+    marks: List.filled_by(marks.size, at => mark_at(marks[at].0, :snag, spots[at].0, 13.500416)),
+    routes: routes.map(((name, _)) => route(name, [0, 1])),
+  }
+
+  with_tool(() => {
+    write_chart("vito.wpt", chart, :new)
+    expect run_command("combine vito.wpt -p {plotter.name} -t 25 -o shared.wpt --details")
+      == CommandResult { stdout: expected_report(plotter, marks, routes) }
+  })
+}
+
+fn expected_report(plotter: Plotter, marks: [Renaming], routes: [Renaming]) -> Text {
+  moves = spots[..marks.size].map(((_, move)) => if plotter is :old { move } else { "0.0" })
+  holds = if plotter is :old { "500 and 20" } else { "20,000 and 500" }
+  var report = """
+    Merged {marks.size} marks into {marks.size} places. The farthest move is {moves.max() else ""} m.
+    Wrote {marks.size} marks and {routes.size.with_noun("route", "routes")} for the {plotter.name} plotter, which holds {holds}.
 
     Marks kept:
-      vito.wpt  Heft 2023 12,5 m   -> 2023     moved 0.1 m
-      vito.wpt  Heft 2023 12 m     -> 2023 12  moved 0.1 m
-      vito.wpt  Heft 1987 0,75 nm  -> 1987     moved 0.7 m
-      vito.wpt  Heft 12345 3/4     -> 12345    moved 0.4 m
-      vito.wpt  Heft 12,5 m        -> 12.5 M   moved 0.6 m
-      vito.wpt  Heft 12.03.2024    -> 12.03    moved 0.4 m
-
-    Routes kept:
-      vito.wpt  Trekk 2024 10.5 nm  -> 2024
 
     """
-  with_tool(() => {
-    write_hex("vito.wpt", [
-      "46504c54020600010001007f7f6c2800000c080200104865667420323032332031322c35206d0200",
-      "60096e2800000c0802000e486566742032303233203132206d03007f7f6f2800000c080200114865",
-      "6674203139383720302c3735206e6d04007f16712800000c0802000e486566742031323334352033",
-      "2f3405007f7f722800000c0802000b486566742031322c35206d06000024742800000c0802000f48",
-      "6566742031322e30332e32303234125472656b6b20323032342031302e35206e6d02010002004f1e",
-      "7d7b",
-    ])
-    expect run_command("combine vito.wpt -p old -t 25 -o shared.wpt --details")
-      == CommandResult { stdout: expected }
-  })
+  names = padded(marks.map(each => each.0))
+  shorts = padded(marks.map(each => each.1))
+  for at, move in moves {
+    report.add("  vito.wpt  {names[at]}  -> {shorts[at]}  moved {move} m\n")
+  }
+
+  if not routes.is_empty() { report.add("\nRoutes kept:\n") }
+  for (name, short) in routes { report.add("  vito.wpt  {name}  -> {short}\n") }
+  report
+}
+
+fn padded(column: [Text]) -> List<Text> {
+  width = column.map(cell => cell.char_count()).max() else 0
+  column.map(cell => cell.pad_end(width))
+}
+
+test "a decimal number in a name stays or goes whole" with scenarios {
+  marks: List<Renaming> = [
+    ("Heft 2023 12,5 m", "2023"),
+    ("Heft 2023 12 m", "2023 12"),
+    ("Heft 1987 0,75 nm", "1987"),
+    ("Heft 12345 3/4", "12345"),
+    ("Heft 12,5 m", "12.5 M"),
+    ("Heft 12.03.2024", "12.03"),
+  ]
+  expect_names(:old, marks, routes: [("Trekk 2024 10.5 nm", "2024")])
 }
 
 test "a clash of names doesn't cut a number" with scenarios {
-  expected = """
-    Merged 8 marks into 8 places. The farthest move is 0.7 m.
-    Wrote 8 marks and 0 routes for the old plotter, which holds 500 and 20.
-
-    Marks kept:
-      vito.wpt  Heft 1234567  -> 1234567   moved 0.1 m
-      vito.wpt  Heft 1234567  -> HEFT#2    moved 0.1 m
-      vito.wpt  Heft 68,1502  -> 68.1502   moved 0.7 m
-      vito.wpt  Heft 68,1502  -> HEFT#3    moved 0.4 m
-      vito.wpt  257012340     -> 25701234  moved 0.6 m
-      vito.wpt  257012340     -> HEFT#4    moved 0.4 m
-      vito.wpt  Bøyen 12      -> BØYEN 12  moved 0.2 m
-      vito.wpt  Bøyen 12      -> BØY 12#2  moved 0.1 m
-
-    """
-  with_tool(() => {
-    write_hex("vito.wpt", [
-      "46504c54020800000005007f7f6c2800000c0802000c486566742031323334353637060060096e28",
-      "00000c0802000c48656674203132333435363707007f7f6f2800000c0802000c486566742036382c",
-      "3135303208007f16712800000c0802000c486566742036382c3135303209007f7f722800000c0802",
-      "00093235373031323334300b000024742800000c080200093235373031323334300c007f7f752800",
-      "000c0802000942c3b879656e2031320e002031772800000c0802000942c3b879656e203132362944",
-      "6f",
-    ])
-    expect run_command("combine vito.wpt -p old -t 25 -o shared.wpt --details")
-      == CommandResult { stdout: expected }
-  })
+  marks: List<Renaming> = [
+    ("Heft 1234567", "1234567"),
+    ("Heft 1234567", "HEFT#2"),
+    ("Heft 68,1502", "68.1502"),
+    ("Heft 68,1502", "HEFT#3"),
+    ("257012340", "25701234"),
+    ("257012340", "HEFT#4"),
+    ("Bøyen 12", "BØYEN 12"),
+    ("Bøyen 12", "BØY 12#2"),
+  ]
+  expect_names(:old, marks)
 }
 
 test "an apostrophe doesn't join two numbers on the old plotter" with scenarios {
-  expected = """
-    Merged 4 marks into 4 places. The farthest move is 0.7 m.
-    Wrote 4 marks and 1 route for the old plotter, which holds 500 and 20.
-
-    Marks kept:
-      vito.wpt  Heft 12'5     -> 12 5      moved 0.1 m
-      vito.wpt  Heft 125      -> HEFT 125  moved 0.1 m
-      vito.wpt  Heft 68°09’5  -> 68 09 5   moved 0.7 m
-      vito.wpt  Per's         -> PERS      moved 0.4 m
-
-    Routes kept:
-      vito.wpt  Led 3'5  -> LED 3 5
-
-    """
-  with_tool(() => {
-    write_hex("vito.wpt", [
-      "46504c54020400010011007f7f6c2800000c08020009486566742031322735120060096e2800000c",
-      "08020008486566742031323513007f7f6f2800000c0802000f48656674203638c2b03039e2809935",
-      "14007f16712800000c080200055065722773074c65642033273502110012006a3f2253",
-    ])
-    expect run_command("combine vito.wpt -p old -t 25 -o shared.wpt --details")
-      == CommandResult { stdout: expected }
-  })
+  marks: List<Renaming> = [
+    ("Heft 12'5", "12 5"),
+    ("Heft 125", "HEFT 125"),
+    ("Heft 68°09’5", "68 09 5"),
+    ("Per's", "PERS"),
+  ]
+  expect_names(:old, marks, routes: [("Led 3'5", "LED 3 5")])
 }
 
 test "the new plotter keeps a name that fits, and a whole decimal number or none of it"
     with scenarios {
-  expected = """
-    Merged 4 marks into 4 places. The farthest move is 0.0 m.
-    Wrote 4 marks and 0 routes for the new plotter, which holds 20,000 and 500.
-
-    Marks kept:
-      vito.wpt  1111 2222 3333 4444 5555 66 12,5  -> 1111 2222 3333 4444 5555 66 12,5  moved 0.0 m
-      vito.wpt  1111 2222 3333 4444 5555 66 12,5  -> 1111 2222 3333 4444 5555 66#2     moved 0.0 m
-      vito.wpt  Heft 12'5                         -> Heft 12'5                         moved 0.0 m
-      vito.wpt  Ikkje ankre søraust               -> Ikkje ankre søraust               moved 0.0 m
-
-    """
-  with_tool(() => {
-    write_hex("vito.wpt", [
-      "46504c54020400000012007f7f6c2800000c08020020313131312032323232203333333320343434",
-      "3420353535352036362031322c35130060096e2800000c0802002031313131203232323220333333",
-      "33203434343420353535352036362031322c3514007f7f6f2800000c080200094865667420313227",
-      "3515007f16712800000c08020014496b6b6a6520616e6b72652073c3b87261757374056a386d",
-    ])
-    expect run_command("combine vito.wpt -p new -t 25 -o shared.wpt --details")
-      == CommandResult { stdout: expected }
-  })
+  marks: List<Renaming> = [
+    ("1111 2222 3333 4444 5555 66 12,5", "1111 2222 3333 4444 5555 66 12,5"),
+    ("1111 2222 3333 4444 5555 66 12,5", "1111 2222 3333 4444 5555 66#2"),
+    ("Heft 12'5", "Heft 12'5"),
+    ("Ikkje ankre søraust", "Ikkje ankre søraust"),
+  ]
+  expect_names(:new, marks)
 }
 
 test "a name that says \"ikke\" still says it" with scenarios {
-  expected = """
-    Merged 7 marks into 7 places. The farthest move is 0.7 m.
-    Wrote 7 marks and 1 route for the old plotter, which holds 500 and 20.
-
-    Marks kept:
-      vito.wpt  Ikke ankre nord      -> IKKE N    moved 0.1 m
-      vito.wpt  Ikke ankre           -> IKKE ANK  moved 0.1 m
-      vito.wpt  Ikke ankre           -> IKKE#2    moved 0.7 m
-      vito.wpt  Ikkje trål her       -> IKKE HER  moved 0.4 m
-      vito.wpt  Heft 12 ikke funnet  -> 12 IKKE   moved 0.6 m
-      vito.wpt  Ikke garn 2024       -> IKKE GAR  moved 0.4 m
-      vito.wpt  Rikkeholmen nord     -> RIKKEH N  moved 0.2 m
-
-    Routes kept:
-      vito.wpt  Ikke ved fjære  -> IKKE FJÆ
-
-    """
-  with_tool(() => {
-    write_hex("vito.wpt", [
-      "46504c54020700010013007f7f6c2800000c0802000f496b6b6520616e6b7265206e6f7264140060",
-      "096e2800000c0802000a496b6b6520616e6b726515007f7f6f2800000c0802000a496b6b6520616e",
-      "6b726516007f16712800000c0802000f496b6b6a65207472c3a56c2068657217007f7f722800000c",
-      "080200134865667420313220696b6b652066756e6e657418000024742800000c0802000e496b6b65",
-      "206761726e203230323419007f7f752800000c0802001052696b6b65686f6c6d656e206e6f72640f",
-      "496b6b652076656420666ac3a67265021300140021387b5e",
-    ])
-    expect run_command("combine vito.wpt -p old -t 25 -o shared.wpt --details")
-      == CommandResult { stdout: expected }
-  })
+  marks: List<Renaming> = [
+    ("Ikke ankre nord", "IKKE N"),
+    ("Ikke ankre", "IKKE ANK"),
+    ("Ikke ankre", "IKKE#2"),
+    ("Ikkje trål her", "IKKE HER"),
+    ("Heft 12 ikke funnet", "12 IKKE"),
+    ("Ikke garn 2024", "IKKE GAR"),
+    ("Rikkeholmen nord", "RIKKEH N"),
+  ]
+  expect_names(:old, marks, routes: [("Ikke ved fjære", "IKKE FJÆ")])
 }
 
 test "a bearing in a name still points the same way" with scenarios {
-  expected = """
-    Merged 9 marks into 9 places. The farthest move is 0.8 m.
-    Wrote 9 marks and 0 routes for the old plotter, which holds 500 and 20.
-
-    Marks kept:
-      vito.wpt  Heft søraust av Røst        -> SØ RØST   moved 0.1 m
-      vito.wpt  Heft nord-øst av Røst       -> NØ RØST   moved 0.1 m
-      vito.wpt  Heft sydvest av Røst        -> SV RØST   moved 0.7 m
-      vito.wpt  Heft aust av Røst           -> Ø RØST    moved 0.4 m
-      vito.wpt  Heft vestnordvest av Værøy  -> VNV VÆRØ  moved 0.6 m
-      vito.wpt  Heft ØNØ av Skrova 2        -> ØNØ 2     moved 0.4 m
-      vito.wpt  Sørvestre Flua              -> SV FLUA   moved 0.2 m
-      vito.wpt  Nord-øst                    -> NORD-ØST  moved 0.1 m
-      vito.wpt  Heft nordvest Skrova        -> NV SKROV  moved 0.8 m
-
-    """
-  with_tool(() => {
-    write_hex("vito.wpt", [
-      "46504c54020900000015007f7f6c2800000c08020016486566742073c3b872617573742061762052",
-      "c3b87374160060096e2800000c0802001748656674206e6f72642dc3b873742061762052c3b87374",
-      "17007f7f6f2800000c080200154865667420737964766573742061762052c3b8737418007f167128",
-      "00000c080200124865667420617573742061762052c3b8737419007f7f722800000c0802001c4865",
-      "667420766573746e6f7264766573742061762056c3a672c3b8791a000024742800000c0802001648",
-      "65667420c3984ec39820617620536b726f766120321b007f7f752800000c0802000f53c3b8727665",
-      "7374726520466c75611c002031772800000c080200094e6f72642dc3b873741d007f7f782800000c",
-      "0802001448656674206e6f72647665737420536b726f76616d025e06",
-    ])
-    expect run_command("combine vito.wpt -p old -t 25 -o shared.wpt --details")
-      == CommandResult { stdout: expected }
-  })
+  marks: List<Renaming> = [
+    ("Heft søraust av Røst", "SØ RØST"),
+    ("Heft nord-øst av Røst", "NØ RØST"),
+    ("Heft sydvest av Røst", "SV RØST"),
+    ("Heft aust av Røst", "Ø RØST"),
+    ("Heft vestnordvest av Værøy", "VNV VÆRØ"),
+    ("Heft ØNØ av Skrova 2", "ØNØ 2"),
+    ("Sørvestre Flua", "SV FLUA"),
+    ("Nord-øst", "NORD-ØST"),
+    ("Heft nordvest Skrova", "NV SKROV"),
+  ]
+  expect_names(:old, marks)
 }

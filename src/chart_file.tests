@@ -1,8 +1,4 @@
-import codec
-
-fn hex(text: Str) -> List<u8> {
-  codec.from_hex(text.replace(" ", "")) else panic("that's hex")
-}
+import ./samples { hex }
 
 // These two were laid out by hand from FORMAT.md, and don't have their checksums yet.
 fn old_body() -> List<u8> {

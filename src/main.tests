@@ -1,5 +1,4 @@
 // The simulated machine on which the tests in runs/ run the real main.
-import codec
 import server/scenarios { CommandResult, write_file }
 import ./chart { Mark }
 import ./samples { mark, private_mark, route }
@@ -40,9 +39,4 @@ pub fn with_tool(scene: fn()) {
 
 pub fn failure(exit_code: u8, message: Str) -> CommandResult {
   CommandResult { exit_code, stderr: "plotmerge: {message}\n" }
-}
-
-// For a file that's given byte for byte, and isn't made by `encode`.
-pub fn write_hex(name: Str, lines: [Text]) {
-  write_file(name, codec.from_hex(lines.join("")) else panic("that's hex"))
 }

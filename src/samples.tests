@@ -1,4 +1,5 @@
-// Short ways for tests to make positions, marks and routes.
+// Short ways for tests to make their inputs.
+import codec
 import ./chart { Kind, Mark, Route }
 import ./position { Position }
 
@@ -40,3 +41,8 @@ pub fn off_reine(name: Str, kind: Kind, north: Int, east: Int) -> Mark {
 }
 
 pub fn route(name: Str, stops: [Size]) -> Route { Route { name, stops } }
+
+// Spaces may set the fields apart.
+pub fn hex(text: Str) -> List<u8> {
+  codec.from_hex(text.replace(" ", "")) else panic("that's hex")
+}

@@ -1,9 +1,23 @@
 // The names that marks and routes get in the combined file.
-import server/scenarios { CommandResult, run_command }
+import server/scenarios { CommandResult, run_command, write_file }
 import ../chart { Chart }
-import ../main { with_tool, write_chart, write_hex }
+import ../main { with_tool, write_chart }
 import ../plotter { Plotter }
-import ../samples { mark_at, route }
+import ../samples { hex, mark_at, route }
+
+// This stays byte for byte, since `encode` didn't make it. It has one snag and two rocks.
+fn foreign_names() -> List<u8> {
+  concat([
+    hex("46504c54 02 0300 0000"),
+    hex("1200 7f167128 00000c08 02 00 06"),
+    "Pawła",
+    hex("1300 00007c28 60410108 03 00 0b"),
+    "Čuâǥǥas",
+    hex("1400 7f7f7528 7f4e0408 03 00 08"),
+    "Skjæ\u{308}r",
+    hex("5e764e6d"),
+  ])
+}
 
 test "Polish and Sámi names reach the old plotter whole" with scenarios {
   expected = """
@@ -17,10 +31,7 @@ test "Polish and Sámi names reach the old plotter whole" with scenarios {
 
     """
   with_tool(() => {
-    write_hex("vito.wpt", [
-      "46504c54020300000012007f16712800000c08020006506177c58261130000007c28604101080300",
-      "0bc48c75c3a2c7a5c7a5617314007f7f75287f4e0408030008536b6ac3a6cc88725e764e6d",
-    ])
+    write_file("vito.wpt", foreign_names())
     expect run_command("combine vito.wpt -p old -t 25 -o shared.wpt --details")
       == CommandResult { stdout: expected }
   })

@@ -7,9 +7,9 @@ import server/scenarios {
 }
 import ../chart { Chart, Mark }
 import ../chart_file
-import ../main { failure, terna, with_tool, write_chart, write_hex }
+import ../main { failure, terna, with_tool, write_chart }
 import ../plotter { Plotter }
-import ../samples { mark }
+import ../samples { hex, mark }
 
 test "an input is never replaced" with scenarios {
   with_tool(() => {
@@ -154,6 +154,40 @@ test "two commands at once act as if one ran after the other" (
   with_tool(() => check_concurrent(first.arguments, second.arguments))
 }
 
+// These two stay byte for byte, since `encode` didn't make them, and wouldn't give their ids. The
+// fields are FORMAT.md's, and the test below shows what the files hold.
+fn havbris_bytes() -> List<u8> {
+  concat([
+    hex("46504c54 02 0400 0200"),
+    hex("0c00 7f167128 00000c08 01 00 04"),
+    "Vrak",
+    hex("0e00 00007c28 60410108 04 00 05"),
+    "Reine",
+    hex("0f00 7f7f7528 7f4e0408 07 00 05"),
+    "Bøye",
+    hex("1000 7f756928 00321b08 06 01 0c"),
+    "Sildeskallen",
+    hex("04"),
+    "Hjem",
+    hex("02 0f00 0e00"),
+    hex("10"),
+    "Til Sildeskallen",
+    hex("03 0e00 0f00 1000"),
+    hex("68243242"),
+  ])
+}
+
+fn terna_bytes() -> List<u8> {
+  concat([
+    hex("46504c54 01 0002 0000"),
+    hex("0004 003e417f 000c2d30 02 00"),
+    "HEFT 1  ",
+    hex("0005 003e3600 000c1600 03 00"),
+    "FLUA    ",
+    hex("37694b1d"),
+  ])
+}
+
 test "two boats are combined, and then one of them, and neither's file is changed" with scenarios {
   both = """
     Merged 5 marks into 5 places. The farthest move is 0.7 m.
@@ -194,16 +228,8 @@ test "two boats are combined, and then one of them, and neither's file is change
 
     """
   with_tool(() => {
-    write_hex("havbris.wpt", [
-      "46504c5402040002000c007f16712800000c080100045672616b0e0000007c286041010804000552",
-      "65696e650f007f7f75287f4e040807000542c3b8796510007f75692800321b0806010c53696c6465",
-      "736b616c6c656e04486a656d020f000e001054696c2053696c6465736b616c6c656e030e000f0010",
-      "0068243242",
-    ])
-    write_hex("terna.wpt", [
-      "46504c5401000200000004003e417f000c2d30020048454654203120200005003e3600000c160003",
-      "00464c55412020202037694b1d",
-    ])
+    write_file("havbris.wpt", havbris_bytes())
+    write_file("terna.wpt", terna_bytes())
     before = (read_file_bytes("havbris.wpt"), read_file_bytes("terna.wpt"))
     expect run_command("combine -p old -t 25 -o terna.wpt havbris.wpt")
       == failure(2, `"terna.wpt" already exists. Give --replace to replace it`)

@@ -168,3 +168,17 @@ test "a bearing in a name still points the same way" with scenarios {
   ]
   expect_names(:old, marks)
 }
+
+test "names that clash, are blank or have signs that the old plotter lacks" with scenarios {
+  marks: List<Renaming> = [
+    ("Storholmen", "STORHO#2"),
+    ("STORHOLM", "STORHOLM"),
+    ("?", "HEFT"),
+    ("Heft sør vest Skrova 12345", "V 12345"),
+    ("Værøy-sør", "VÆRØY-S"),
+    ("Heft 68°09',5", "68 09 .5"),
+    ("Þór 1½", "TOR 1"),
+    ("Heft 68,1502345", "68.15023"),
+  ]
+  expect_names(:old, marks)
+}

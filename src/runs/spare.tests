@@ -57,6 +57,18 @@ test "no hazard gives way to --spare" with scenarios {
   })
 }
 
+test "a refusal says how far to lower --spare" with scenarios {
+  marks = List.filled_by(3, n => off_reine("VRAK {n + 1}", :wreck, 56_032 + n * 40, 12_064))
+  with_tool(() => {
+    write_chart("vito.wpt", Chart { marks, routes: [] }, :old)
+    expect run_command("combine vito.wpt -p old -t 25 --spare 498 -o shared.wpt") == failure(
+      1,
+      "there are 3 hazards after merging, and the old plotter holds 500 marks. Lower --spare to 497, combine fewer files, or choose an area with --area",
+    )
+    expect read_file_bytes("shared.wpt") is none
+  })
+}
+
 test "a route gives way to --spare whole, and the room that it leaves is used" with scenarios {
   chart = Chart {
     marks: [

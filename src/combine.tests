@@ -1,11 +1,6 @@
 import ./chart { Kind }
+import ./fleet { Boat, Capacity, Sighting, chart_of, is_close, pool_of, tolerance }
 import ./samples { mark, private_mark, route }
-
-fn pool_of(charts: [Chart]) -> Pool {
-  var pool = Pool.new()
-  for chart in charts { pool.add(chart) }
-  pool
-}
 
 test "two boats' marks and routes become one chart" {
   first = Chart {
@@ -58,25 +53,8 @@ test "a blank name becomes the word for its kind" {
   expect written.routes == [route("Rute", [0, 1])]
 }
 
-// A small, crowded world, in which marks often merge and the plotter is often full.
-type Spot = Int where 0 <= it <= 40
-type Room = Int where 0 <= it <= 8
-data Sighting { kind: Kind, spot: Spot, is_private: Bool }
-data Boat { sightings: List<Sighting>, trips: List<List<Spot>> }
-
-const tolerance = 10_000
-
-fn Boat.chart(self) -> Chart {
-  marks = @sightings.map(each => Mark {
-    ..mark("Plass", each.kind, each.spot),
-    is_private: each.is_private,
-  })
-
-  if marks.is_empty() { return Chart { marks, routes: [] } }
-  Chart {
-    marks,
-    routes: @trips.map(trip => route("Tur", trip.map(stop => Size(stop % marks.size)))),
-  }
+fn charts_of(boats: [Boat]) -> List<Chart> {
+  boats.map(boat => chart_of(boat.sightings, boat.trips, :alike))
 }
 
 fn combined_chart(charts: [Chart], limits: Limits) -> Chart? {
@@ -85,10 +63,6 @@ fn combined_chart(charts: [Chart], limits: Limits) -> Chart? {
   }
 
   combined.chart
-}
-
-fn is_close(a: Mark, b: Mark) -> Bool {
-  a.kind == b.kind and distance(a.position, b.position) <= tolerance
 }
 
 // Is there a way to walk both routes from end to end, always at marks that are close?
@@ -109,11 +83,11 @@ fn Chart.trips(self) -> List<List<Mark>> {
 
 test "judged from the boats' own charts, no hazard is lost and no route is changed" (
   boats: List<Boat>,
-  marks: Room,
-  routes: Room,
-  stops: Room,
+  marks: Capacity,
+  routes: Capacity,
+  stops: Capacity,
 ) {
-  charts = boats.map(boat => boat.chart())
+  charts = charts_of(boats)
   shared = charts.flat_map(chart => chart.marks.filter(each => not each.is_private))
   hazards = shared.filter(each => each.kind is :wreck | :snag | :rock)
   written = combined_chart(charts, Limits { marks, routes, stops }) else {
@@ -133,7 +107,7 @@ test "judged from the boats' own charts, no hazard is lost and no route is chang
 test "with room for everything, every shared route that goes somewhere is kept" (
   boats: List<Boat>,
 ) {
-  charts = boats.map(boat => boat.chart())
+  charts = charts_of(boats)
   written = combined_chart(charts, Limits { marks: 1 << 20, routes: 1 << 20, stops: 1 << 20 })
     else panic("there's room")
   for trip in charts.flat_map(chart => chart.trips()) {
@@ -146,9 +120,9 @@ test "with room for everything, every shared route that goes somewhere is kept" 
 test "the chart is the same whatever the private marks are" (
   boats: List<Boat>,
   other: Sighting,
-  marks: Room,
+  marks: Capacity,
 ) {
-  charts = boats.map(boat => boat.chart())
+  charts = charts_of(boats)
   secret = private_mark("Hemmelig", other.kind, other.spot)
   changed = charts.map(chart => Chart {
     marks: chart.marks.map(each => if each.is_private { secret } else { each }) + [secret],
@@ -159,8 +133,12 @@ test "the chart is the same whatever the private marks are" (
   expect combined_chart(changed, limits) == combined_chart(charts, limits)
 }
 
-test "giving every file twice changes nothing" (boats: List<Boat>, marks: Room, routes: Room) {
-  charts = boats.map(boat => boat.chart())
+test "giving every file twice changes nothing" (
+  boats: List<Boat>,
+  marks: Capacity,
+  routes: Capacity,
+) {
+  charts = charts_of(boats)
   limits = Limits { marks: 3 * marks, routes, stops: 9 }
   expect combined_chart(charts + charts, limits) == combined_chart(charts, limits)
 }

@@ -1,8 +1,8 @@
 import ./chart { Kind, Mark }
 import ./combine { combine }
-import ./samples { mark, route }
+import ./fleet { Boat, Capacity, Sighting, Spot, chart_of, is_close, pool_of, tolerance }
 
-// A small, crowded world. Hazards are rare, or most runs would be refused for having too many.
+// Hazards are rare, or most runs would be refused for having too many.
 table Sort     | kind: Kind | is_private: Bool {
   wreck        | :wreck     | false
   ground       | :ground    | false
@@ -12,25 +12,9 @@ table Sort     | kind: Kind | is_private: Bool {
   secret_place | :ground    | true
 }
 
-type Spot = Int where 0 <= it <= 40
-type Room = Int where 0 <= it <= 8
+fn Sort.at(self, spot: Spot) -> Sighting { Sighting { kind: @kind, spot, is_private: @is_private } }
+
 type Few = Int where 0 <= it <= 3
-data Boat { sightings: List<(Sort, Spot)>, trips: List<List<Spot>> }
-
-// Every name is different and fits the plotter, so a name tells which mark or route it is.
-fn Boat.chart(self, file: Int) -> Chart {
-  marks = List.filled_by(@sightings.size, at => {
-    (sort, spot) = @sightings[at]
-    Mark { ..mark("M{file}-{at}", sort.kind, spot), is_private: sort.is_private }
-  })
-
-  if marks.is_empty() { return Chart { marks, routes: [] } }
-  routes = List.filled_by(@trips.size, at => {
-    route("R{file}-{at}", @trips[at].map(stop => Size(stop % marks.size)))
-  })
-
-  Chart { marks, routes }
-}
 
 // Reads a report as a person would. Each row becomes its heading, followed by its cells.
 fn rows_of(text: Str) -> List<List<Text>> {
@@ -46,10 +30,6 @@ fn rows_of(text: Str) -> List<List<Text>> {
   }
 
   rows
-}
-
-fn is_close(a: Mark, b: Mark) -> Bool {
-  a.kind == b.kind and distance(a.position, b.position) <= 10_000
 }
 
 fn check_mark(row: [Text], own: Mark, written: Chart, limits: Limits) {
@@ -86,17 +66,20 @@ fn check_route(row: [Text], visits: [Text?], written: Chart, limits: Limits) {
 }
 
 test "the report tells the truth about each mark and route, exactly once" (
-  boats: List<Boat>,
-  marks: Room,
+  boats: List<Boat<(Sort, Spot)>>,
+  marks: Capacity,
   routes: Few,
-  stops: Room,
+  stops: Capacity,
 ) {
-  charts = List.filled_by(boats.size, file => boats[file].chart(file))
+  charts = List.filled_by(boats.size, file => {
+    sightings = boats[file].sightings.map(((sort, spot)) => sort.at(spot))
+    chart_of(sightings, boats[file].trips, :distinct(file))
+  })
+
   file_names = List.filled_by(boats.size, file => "boat{file}")
   limits = Limits { marks, routes, stops }
-  var pool = Pool.new()
-  for chart in charts { pool.add(chart) }
-  combined = combine(pool, :old, limits, 10_000) catch TooManyHazards(_) { return }
+  pool = pool_of(charts)
+  combined = combine(pool, :old, limits, tolerance) catch TooManyHazards(_) { return }
 
   // Rows are crossed off as they're explained.
   var rows =

@@ -1,40 +1,24 @@
-// Compares runs that have an area with a slow, plain model of the rules in NOTES.md.
+// Compares runs that have an area with a slow, plain model of the rules in README.md and NOTES.md.
 import ./area { Bounds }
-import ./chart { Chart, Mark }
+import ./chart { Mark }
 import ./combine { NothingInside, combine }
 import ./fit { TooManyHazards }
+import ./fleet { Boat, Spot, chart_of, pool_of, shared_sightings }
 import ./listing { section }
 import ./merge { merge }
 import ./plotter { Limits }
-import ./pool { Pool }
 import ./report
-import ./samples { mark, north, route }
+import ./samples { north }
 
-// All marks are on one meridian, at spots that are 111.5 m apart. So neighbors can merge, and a
-// hazard is near a leg if it's at most four spots past either end.
-type Spot = Int where 0 <= it <= 40
+// The spots are 111.5 m apart. So neighbors can merge, and a hazard is near a leg if it's at most
+// four spots past either end.
 const units_per_spot = 60
 const tolerance = 120_000
 
 type Stops = List<Spot> where it.size <= 5
-type Room = Int where 0 <= it <= 20
+type MarkLimit = Int where 0 <= it <= 20  // A route needs room for its hazards too.
 type Few = Int where 1 <= it <= 4
-data Boat { sightings: List<(Kind, Spot)>, trips: List<Stops> }
 data Span { south: Spot, width: Few }
-
-fn Boat.chart(self, file: Int) -> Chart {
-  marks = List.filled_by(@sightings.size, at => {
-    (kind, spot) = @sightings[at]
-    mark("M{file}-{at}", kind, spot * units_per_spot)
-  })
-
-  if marks.is_empty() { return Chart { marks, routes: [] } }
-  routes = List.filled_by(@trips.size, at => {
-    route("R{file}-{at}", @trips[at].map(stop => Size(stop % marks.size)))
-  })
-
-  Chart { marks, routes }
-}
 
 fn spot_of(position: Position) -> Int {
   (position.latitude - north(0).latitude) / 500 / units_per_spot
@@ -120,15 +104,19 @@ fn Model.summary(self, places: [Place], spans: [Span]) -> Text {
 }
 
 test "with an area, the file and the report are what the rules say" (
-  boats: List<Boat>,
+  boats: List<Boat<(Kind, Spot), Stops>>,
   first: Span,
   second: Span?,
-  room: Room,
+  room: MarkLimit,
   routes: Few,
 ) {
-  var spans: List<Span> = [first], pool = Pool.new()
+  pool = pool_of(List.filled_by(boats.size, file => {
+    sightings = shared_sightings(boats[file].sightings)
+    chart_of(sightings, boats[file].trips, :distinct(file), units_per_spot)
+  }))
+
+  var spans: List<Span> = [first]
   if second is some(span) { spans.push(span) }
-  for file, boat in boats { pool.add(boat.chart(file)) }
   area = spans.map(span => span.bounds())
   limits = Limits { marks: room, routes, stops: 4 }
 

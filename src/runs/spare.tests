@@ -2,6 +2,7 @@
 import server/scenarios { CommandResult, read_file_bytes, run_command }
 import ../chart { Chart, Kind }
 import ../chart_file
+import ../fleet { Spot, chart_of, shared_sightings }
 import ../main { failure, havbris, with_tool, write_chart }
 import ../plotter { Plotter }
 import ../samples { mark, mark_at, off_reine, route }
@@ -248,19 +249,9 @@ test "a fleet that would fill the plotter leaves just the room that was asked fo
   })
 }
 
-// The spots are 111.5 m apart, so a route that leaves the area often has hazards to bring.
-type Spot = Int where 0 <= it <= 40
-type Room = Int where 1 <= it <= 12
+type SlotsToFill = Int where 1 <= it <= 12  // The largest --spare leaves one.
 type Sightings = List<(Kind, Spot)> where it.size <= 30
 type Voyages = List<(Spot, Spot, Spot)> where it.size <= 25
-
-// The first mark is inside the area.
-fn chart_of(sightings: Sightings, voyages: Voyages) -> Chart {
-  marks = [mark("Havna", :approach, 0)]
-    + sightings.map(((kind, spot)) => mark("Plass {spot}", kind, spot * 60))
-  routes = voyages.map(((a, b, c)) => route("Tur", [a, b, c].map(stop => Size(stop % marks.size))))
-  Chart { marks, routes }
-}
 
 fn saved_chart(name: Str) -> Chart {
   chart_file.decode(read_file_bytes(name) else panic("it was written")).chart
@@ -270,15 +261,24 @@ test "a run with --spare differs from one without it only as far as it has to" (
   sightings: Sightings,
   voyages: Voyages,
   plotter: Plotter,
-  room: Room,
+  room: SlotsToFill,
   has_area: Bool,
 ) with scenarios {
+  // The first mark is inside the area. The spots are 111.5 m apart, so a route that leaves the area
+  // often has hazards to bring.
+  chart = chart_of(
+    shared_sightings([(:approach, 0)]) + shared_sightings(sightings),
+    voyages.map(((a, b, c)) => [a, b, c]),
+    :by_spot,
+    units_per_spot: 60,
+  )
+
   holds = if plotter is :old { 500 } else { 20_000 }
   area = if has_area { " --area 67:00N,13:00E,68:01.23N,15:00E" } else { "" }
   is_inside_up_to = samples.north(if has_area { 1230 } else { 9999 }).latitude
   command = "combine own -p {plotter.name} -t 25{area}"
   with_tool(() => {
-    write_chart("own", chart_of(sightings, voyages), :new)
+    write_chart("own", chart, :new)
     plain = run_command("{command} -o full")
     full = saved_chart("full")
     run = run_command("{command} --spare {holds - room} -o out")

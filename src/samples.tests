@@ -1,5 +1,6 @@
 // Short ways for tests to make their inputs.
 import codec
+import unicode
 import ./chart { Kind, Mark, Route }
 import ./position { Position }
 
@@ -45,4 +46,16 @@ pub fn route(name: Str, stops: [Size]) -> Route { Route { name, stops } }
 // Spaces may set the fields apart.
 pub fn hex(text: Str) -> List<u8> {
   codec.from_hex(text.replace(" ", "")) else panic("that's hex")
+}
+
+// Returns every character of one of Unicode's categories, such as "P" for punctuation.
+pub fn characters_in(category: Str) -> List<Char> {
+  var characters = List<Char>()
+  for range in (unicode.category_ranges(category) else panic("that's a category")).chunks(2) {
+    for code in range[0]..=range[1] {
+      characters.push(Char.of(u32(code)) else panic("that's a character"))
+    }
+  }
+
+  characters
 }

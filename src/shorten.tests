@@ -1,3 +1,5 @@
+import ./samples { characters_in }
+
 fn wreck_name(name: Str, plotter: Plotter) -> Text {
   shorten(words_of(name, plotter), "Vrak", plotter, plotter.name_size)
 }
@@ -21,15 +23,13 @@ test "a stroke or a separate accent doesn't break a name in two" {
 test "a letter under any accent is still one letter of its word" {
   letter = each("abcdefghijklmnopqrstuvwxyzæøåäöđðŋŧþłǥAJÆÅŁǤ".char_list())
   plain = words_of("x{letter}x", :old)
-  for range in (unicode.category_ranges("M") else panic("that's a category")).chunks(2) {
-    for code in range[0]..=range[1] {
-      name = "x{letter}{Char.of(u32(code)) else panic("that's a character")}x"
-      words = words_of(name, :old)
-      expect words.map(word => word.char_count()) == [3]
+  for accent in characters_in("M") {
+    name = "x{letter}{accent}x"
+    words = words_of(name, :old)
+    expect words.map(word => word.char_count()) == [3]
 
-      // An accent that's joined may make another letter, as the ring does in Å.
-      if unicode.nfc(name) == name { expect words == plain }
-    }
+    // An accent that's joined may make another letter, as the ring does in Å.
+    if unicode.nfc(name) == name { expect words == plain }
   }
 }
 
@@ -213,18 +213,7 @@ test "a name keeps as many of its numbers as there's room for, each of them whol
 }
 
 // Returns every punctuation mark and symbol.
-fn all_signs() -> List<Char> {
-  var signs = List<Char>()
-  for category in ["P", "S"] {
-    for range in (unicode.category_ranges(category) else panic("that's a category")).chunks(2) {
-      for code in range[0]..=range[1] {
-        signs.push(Char.of(u32(code)) else panic("that's a character"))
-      }
-    }
-  }
-
-  signs
-}
+fn all_signs() -> List<Char> { characters_in("P") + characters_in("S") }
 
 test "no sign is spelled in a way that joins two numbers, or parts one" {
   plotter = each(Plotter.all)
@@ -326,7 +315,7 @@ table Point | initials: Str | spelled: Str {
   nnw       | "NNV"         | "nord-nord-vest"
 }
 
-// Returns the point's initials, and every way that the ticket has to spell it out.
+// Returns the point's initials, and every way that NOTES.md has to spell it out.
 fn Point.spellings(self) -> List<Text> {
   var spellings: List<Text> = [@spelled]
   if @spelled.ends_with("st") { spellings.push("{@spelled}re") }

@@ -1,7 +1,8 @@
 // Gives each mark or route a name of its own.
 import unicode
 import ./plotter { Plotter }
-import ./shorten { fits, shorten, words_of }
+import ./shorten { fits, shorten }
+import ./spelling { words_of }
 
 // `generic` is the word for this kind of thing, which is used if `name` has nothing to show.
 pub data Wish { name: Text, generic: Text }

@@ -1,41 +1,8 @@
 import ./samples { characters_in }
+import ./spelling { words_of }
 
-fn wreck_name(name: Str, plotter: Plotter) -> Text {
+pub fn wreck_name(name: Str, plotter: Plotter) -> Text {
   shorten(words_of(name, plotter), "Vrak", plotter, plotter.name_size)
-}
-
-test "the old plotter gets capitals that it has" {
-  expect wreck_name("Blåbær ø", :old) == "BLÅBÆR Ø"
-  expect wreck_name("Bla\u{30a} Café", :old) == "BLÅ CAFE"
-  expect wreck_name("Čáđŋŧöäß", :old) == "CADNTØÆS"
-  expect wreck_name("ĐÐŊŦÞþß", :old) == "DDNTTTSS"
-  expect wreck_name("Per's[2,5]", :old) == "PERS 2.5"
-  expect wreck_name("Вардё ⚓", :old) == ""
-}
-
-test "a stroke or a separate accent doesn't break a name in two" {
-  expect wreck_name("Pawła", :old) == "PAWLA"
-  expect wreck_name("Čuâǥǥas", :old) == "CUAGGAS"
-  expect wreck_name("Skjæ\u{308}r", :old) == "SKJÆR"
-  expect wreck_name("aŁłǤǥa", :old) == "ALLGGA"
-}
-
-test "a letter under any accent is still one letter of its word" {
-  letter = each("abcdefghijklmnopqrstuvwxyzæøåäöđðŋŧþłǥAJÆÅŁǤ".char_list())
-  plain = words_of("x{letter}x", :old)
-  for accent in characters_in("M") {
-    name = "x{letter}{accent}x"
-    words = words_of(name, :old)
-    expect words.map(word => word.char_count()) == [3]
-
-    // An accent that's joined may make another letter, as the ring does in Å.
-    if unicode.nfc(name) == name { expect words == plain }
-  }
-}
-
-test "the new plotter keeps a name, apart from what can't be seen" {
-  expect wreck_name("Vrak ved Čáhcesuolu", :new) == "Vrak ved Čáhcesuolu"
-  expect wreck_name(" a\u{200b}b\n\u{1b} c ", :new) == "ab c"
 }
 
 test "a name is shortened only as far as it has to be" {
@@ -78,14 +45,6 @@ test "a decimal number or a fraction stays or goes whole" {
 test "cutting the letters between two numbers doesn't make a decimal number of them" {
   expect wreck_name("1234.-567", :old) == "1234 567"
   expect wreck_name("1234/m567", :old) == "1234 567"
-}
-
-test "an apostrophe that keeps two numbers apart becomes a space" {
-  expect wreck_name("Vrak 12'5", :old) == "12 5"
-  expect wreck_name("68°09’5", :old) == "68 09 5"
-  expect wreck_name("12''5", :old) == "12 5"
-  expect wreck_name("'87/'88", :old) == "87/ 88"
-  expect wreck_name("12'N 5'", :old) == "12N 5"
 }
 
 test "a decimal number that's longer than the whole name loses only its last digits" {
@@ -133,10 +92,6 @@ test "a word that only looks like a compass point is trimmed like any other" {
 
 test "the new plotter's limit is in bytes" {
   expect wreck_name("å".repeat(17), :new) == "å".repeat(16)
-}
-
-test "any name ends up in the old plotter's letters" (name: Text) {
-  expect wreck_name(name, :old).char_list().all(letter => old_byte(letter) is not none)
 }
 
 // A name is any row of these, so its numbers may stand alone, be inside a word or be in a date.

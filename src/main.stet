@@ -184,15 +184,17 @@ fn refuse_standard_output(out: cli.File) fails Failure {
   }
 }
 
-// Replacing a boat's file with a shared one would destroy its private marks.
-fn refuse_to_overwrite(file: cli.File, out: cli.File) fails Failure {
+// Not even --replace lets an input be replaced, whatever name or link --out has for it.
+fn refuse_input_as_output(file: cli.File, out: cli.File) fails Failure {
   is_same = io.is_same_file(file.path(), out.path()) catch e { fail Failure.bad_input("{e}") }
   if is_same {
     fail Failure.bad_input("--out would replace the input \"{file.text()}\"")
   }
 }
 
-// A boat's file can't always be told from an earlier result, so any file needs --replace.
+// Replacing a boat's file with a shared one would destroy its private marks, so a file that has any
+// is never replaced. A boat's file can't always be told from an earlier result, so any other file
+// needs --replace.
 fn refuse_protected_file(options: Options) fails Failure {
   out = options.out
   found = io.stat(out.path()) catch e { fail Failure.write_failed("{e}") }
@@ -233,7 +235,7 @@ fn read_pool(files: [cli.File], out: cli.File) -> Pool fails Failure {
 
   var pool = Pool.new()
   for file in files {
-    refuse_to_overwrite(file, out)
+    refuse_input_as_output(file, out)
     pool.add(read_chart_file(file).chart)
   }
 

@@ -6,7 +6,7 @@ import ./fit {
 }
 import ./merge { Merged, TooCoarse, merge }
 import ./names { Wish, are_distinct, distinct_names, is_name_for }
-import ./plotter { Limits, Plotter }
+import ./plotter { Plotter, Room }
 import ./pool { Pool, PooledMark, is_copy }
 import ./position { Millimeters, distance }
 import ./promises {
@@ -53,12 +53,12 @@ pub fn Combined.route_slot_of(self, route: Size) -> Size? {
 pub fn combine(
   pool: Pool,
   plotter: Plotter,
-  limits: Limits,
+  room: Room,
   tolerance: Millimeters,
   area: [Bounds] = [],
 ) -> Combined fails TooCoarse | NothingInside | TooManyHazards {
   claim if succeeds {
-    keeps_marks(result.chart, pool.charts, limits, tolerance, area)
+    keeps_marks(result.chart, pool.charts, room, tolerance, area)
   }
 
   claim if succeeds { has_only_shared_marks(result.chart, pool.charts, plotter) }
@@ -74,7 +74,7 @@ pub fn combine(
         slot < result.chart.marks.size and is_near(result.chart.marks[slot], pooled.mark, tolerance)
       } else {
         not result.wants(index)
-          or (not pooled.mark.kind.is_hazard and result.chart.marks.size == limits.marks)
+          or (not pooled.mark.kind.is_hazard and result.chart.marks.size == room.for_marks())
       }
     }
   }
@@ -143,7 +143,7 @@ pub fn combine(
 
   claim if succeeds {
     every index, fate in result.route_fates {
-      is_due(fate, result.route_fates[..index], result.relinked, result.waters, limits)
+      is_due(fate, result.route_fates[..index], result.relinked, result.waters, room)
     }
   }
 
@@ -193,14 +193,14 @@ pub fn combine(
       pool.marks,
       merge(pool.marks.map(pooled => pooled.mark), plotter.unit, tolerance),
       area,
-    ).count(each => each.is_hazard_inside()) > limits.marks
+    ).count(each => each.is_hazard_inside()) > room.for_marks()
   }
 
   // The plotter can hold it.
   claim if succeeds {
-    result.chart.marks.size <= limits.marks
-      and result.chart.routes.size <= limits.routes
-      and every route in result.chart.routes { 2 <= route.stops.size <= limits.stops }
+    result.chart.marks.size <= room.for_marks()
+      and result.chart.routes.size <= room.holds.routes
+      and every route in result.chart.routes { 2 <= route.stops.size <= room.holds.stops }
   }
 
   claim if succeeds {
@@ -213,7 +213,7 @@ pub fn combine(
   if waters.has_area and not waters.places.any(each => each.is_inside) { fail NothingInside {} }
 
   routes = pool.routes.map(pooled => pooled.route.relinked(merged.place_of))
-  Fitted { selection, route_fates } = fit(waters, routes, limits)
+  Fitted { selection, route_fates } = fit(waters, routes, room)
   kept_routes = kept_indexes(route_fates)
   chart = Chart {
     marks: written_marks(pool.marks, merged, selection, plotter),
@@ -231,7 +231,7 @@ pub fn combine(
   }
 
   // The pool has just what the boats may share, so what holds of it holds of their charts.
-  proof marks_are_kept(combined, pool, limits, tolerance, area)
+  proof marks_are_kept(combined, pool, room, tolerance, area)
   proof routes_are_whole(combined, pool, plotter, tolerance)
   combined
 }

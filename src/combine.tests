@@ -1,6 +1,6 @@
 import ./chart { Kind }
 import ./fleet { Boat, Capacity, Sighting, chart_of, is_close, pool_of, tolerance }
-import ./samples { mark, private_mark, route }
+import ./samples { mark, private_mark, room_of, route }
 
 test "two boats' marks and routes become one chart" {
   first = Chart {
@@ -17,8 +17,7 @@ test "two boats' marks and routes become one chart" {
     routes: [route("INN", [1, 0]), route("HJEM", [0, 1])],
   }
 
-  combined =
-    combine(pool_of([first, second]), :old, Limits { marks: 9, routes: 9, stops: 9 }, 10_000)
+  combined = combine(pool_of([first, second]), :old, room_of(marks: 9, routes: 9, stops: 9), 10_000)
   expect combined.chart.marks == [
     mark("VRAK", :wreck, 50),
     mark("VRAK#2", :wreck, 70),
@@ -40,14 +39,13 @@ test "a place that two boats have beats one that a single boat marked three time
   }
 
   second = Chart { marks: [mark("C", :ground, 51)], routes: [] }
-  combined =
-    combine(pool_of([first, second]), :old, Limits { marks: 1, routes: 0, stops: 0 }, 10_000)
+  combined = combine(pool_of([first, second]), :old, room_of(marks: 1, routes: 0, stops: 0), 10_000)
   expect combined.chart.marks == [mark("B", :ground, 50)]
 }
 
 test "a blank name becomes the word for its kind" {
   chart = Chart { marks: Kind.all.map(kind => mark("", kind, 0)), routes: [route("", [0, 1])] }
-  written = combine(pool_of([chart]), :new, Limits { marks: 9, routes: 9, stops: 9 }, 10_000).chart
+  written = combine(pool_of([chart]), :new, room_of(marks: 9, routes: 9, stops: 9), 10_000).chart
   expect written.marks.map(each => each.name)
     == ["Vrak", "Heft", "Skjær", "Innseiling", "Ankring", "Felt", "Punkt"]
   expect written.routes == [route("Rute", [0, 1])]
@@ -57,10 +55,8 @@ fn charts_of(boats: [Boat]) -> List<Chart> {
   boats.map(boat => chart_of(boat.sightings, boat.trips, :alike))
 }
 
-fn combined_chart(charts: [Chart], limits: Limits) -> Chart? {
-  combined = combine(pool_of(charts), :old, limits, tolerance) catch TooManyHazards(_) {
-    return none
-  }
+fn combined_chart(charts: [Chart], room: Room) -> Chart? {
+  combined = combine(pool_of(charts), :old, room, tolerance) catch TooManyHazards(_) { return none }
 
   combined.chart
 }
@@ -90,7 +86,7 @@ test "judged from the boats' own charts, no hazard is lost and no route is chang
   charts = charts_of(boats)
   shared = charts.flat_map(chart => chart.marks.filter(each => not each.is_private))
   hazards = shared.filter(each => each.kind is :wreck | :snag | :rock)
-  written = combined_chart(charts, Limits { marks, routes, stops }) else {
+  written = combined_chart(charts, room_of(marks, routes, stops)) else {
     expect hazards.size > marks
     return
   }
@@ -108,7 +104,7 @@ test "with room for everything, every shared route that goes somewhere is kept" 
   boats: List<Boat>,
 ) {
   charts = charts_of(boats)
-  written = combined_chart(charts, Limits { marks: 1 << 20, routes: 1 << 20, stops: 1 << 20 })
+  written = combined_chart(charts, room_of(marks: 1 << 20, routes: 1 << 20, stops: 1 << 20))
     else panic("there's room")
   for trip in charts.flat_map(chart => chart.trips()) {
     if trip.is_empty() or trip.any(each => each.is_private) { continue }
@@ -129,8 +125,8 @@ test "the chart is the same whatever the private marks are" (
     routes: chart.routes,
   })
 
-  limits = Limits { marks: 3 * marks, routes: 3, stops: 9 }
-  expect combined_chart(changed, limits) == combined_chart(charts, limits)
+  room = room_of(marks: 3 * marks, routes: 3, stops: 9)
+  expect combined_chart(changed, room) == combined_chart(charts, room)
 }
 
 test "giving every file twice changes nothing" (
@@ -139,6 +135,6 @@ test "giving every file twice changes nothing" (
   routes: Capacity,
 ) {
   charts = charts_of(boats)
-  limits = Limits { marks: 3 * marks, routes, stops: 9 }
-  expect combined_chart(charts + charts, limits) == combined_chart(charts, limits)
+  room = room_of(marks: 3 * marks, routes, stops: 9)
+  expect combined_chart(charts + charts, room) == combined_chart(charts, room)
 }

@@ -2,10 +2,12 @@
 // with all that they need, and then the other places inside.
 import parallel
 import ./chart { Route }
-import ./plotter { Limits }
+import ./plotter { Room }
 import ./waters { Candidate, Waters, is_on }
 
-pub data TooManyHazards { hazards: Size }
+// `spare_that_fits` is the largest --spare that would leave room for the hazards. It's none if the
+// plotter can't hold them at all.
+pub data TooManyHazards { hazards: Size, spare_that_fits: Size? }
 
 pub type RouteFate =
   | kept
@@ -35,10 +37,10 @@ fn Selection.add(edit self, place: Size) {
 pub data Fitted { selection: Selection, route_fates: List<RouteFate> }
 
 // The routes' stops are indexes into the waters' places.
-pub fn fit(waters: Waters, routes: [Route], limits: Limits) -> Fitted fails TooManyHazards {
+pub fn fit(waters: Waters, routes: [Route], room: Room) -> Fitted fails TooManyHazards {
   require routes.all(route => route.stops.all(stop => stop < waters.places.size))
 
-  claim fails == (waters.places.count(each => each.is_hazard_inside()) > limits.marks)
+  claim fails == (waters.places.count(each => each.is_hazard_inside()) > room.for_marks())
   claim if succeeds {
     result.selection.slot_of.size == waters.places.size and result.route_fates.size == routes.size
   }
@@ -52,14 +54,14 @@ pub fn fit(waters: Waters, routes: [Route], limits: Limits) -> Fitted fails TooM
 
   claim if succeeds {
     every index, route in routes {
-      if result.route_fates[index] is :kept { is_sailable(route, result.selection, waters, limits) }
+      if result.route_fates[index] is :kept { is_sailable(route, result.selection, waters, room) }
     }
   }
 
   // Any other route is a repeat, or has a true reason to be left out.
   claim if succeeds {
     every index, fate in result.route_fates {
-      is_due(fate, result.route_fates[..index], routes, waters, limits)
+      is_due(fate, result.route_fates[..index], routes, waters, room)
     }
   }
 
@@ -73,31 +75,30 @@ pub fn fit(waters: Waters, routes: [Route], limits: Limits) -> Fitted fails TooM
   }
 
   // It all fits, and a place inside is left out only if the plotter is full.
-  claim if succeeds { result.selection.places.size <= limits.marks }
+  claim if succeeds { result.selection.places.size <= room.for_marks() }
   claim if succeeds {
-    result.route_fates.count(fate => fate is :kept) <= limits.routes
+    result.route_fates.count(fate => fate is :kept) <= room.holds.routes
   }
 
-  claim if succeeds and result.selection.places.size < limits.marks {
+  claim if succeeds and result.selection.places.size < room.for_marks() {
     every place, each in waters.places {
       if each.is_inside { result.selection.has(place) }
     }
   }
 
   var selection = select_hazards(waters.places)
-  if selection.places.size > limits.marks { fail TooManyHazards { hazards: selection.places.size } }
-  route_fates = selection.add_routes(routes, waters, limits)
-  selection.fill(by_priority(waters.places), limits.marks)
+  hazards = selection.places.size
+  if hazards > room.for_marks() {
+    fail TooManyHazards { hazards, spare_that_fits: Size.of(room.holds.marks - hazards) }
+  }
+
+  route_fates = selection.add_routes(routes, waters, room)
+  selection.fill(by_priority(waters.places), room)
   Fitted { selection, route_fates }
 }
 
-pub spec fn is_sailable(
-  route: Route,
-  selection: Selection,
-  waters: Waters,
-  limits: Limits,
-) -> Bool {
-  2 <= route.stops.size <= limits.stops and has_all_for(route.stops, selection, waters)
+pub spec fn is_sailable(route: Route, selection: Selection, waters: Waters, room: Room) -> Bool {
+  2 <= route.stops.size <= room.holds.stops and has_all_for(route.stops, selection, waters)
 }
 
 // The selection has each stop, and each hazard that's found near a leg.
@@ -117,7 +118,7 @@ pub spec fn is_due(
   earlier: [RouteFate],
   routes: [Route],
   waters: Waters,
-  limits: Limits,
+  room: Room,
 ) -> Bool {
   route = routes.get(earlier.size) else return false
   if not waters.wants(route.stops) { return fate is :outside }
@@ -127,11 +128,11 @@ pub spec fn is_due(
       other < earlier.size and earlier[other] is :kept and routes[other].stops == route.stops
     :outside => false
     :goes_nowhere => route.stops.size < 2
-    :too_long => route.stops.size > limits.stops
-    :no_room_for_route => earlier.count(each => each is :kept) >= limits.routes
+    :too_long => route.stops.size > room.holds.stops
+    :no_room_for_route => earlier.count(each => each is :kept) >= room.holds.routes
     :no_room_for_marks => range_list(0, waters.places.size).count(
       place => is_taken(place, earlier, routes, waters) or waters.needs(route.stops, place)
-    ) > limits.marks
+    ) > room.for_marks()
   }
 }
 
@@ -171,22 +172,17 @@ fn select_hazards(candidates: [Candidate]) -> Selection {
 }
 
 // Routes are tried in order. One that doesn't fit doesn't stop a later one that does.
-fn Selection.add_routes(
-  edit self,
-  routes: [Route],
-  waters: Waters,
-  limits: Limits,
-) -> List<RouteFate> {
+fn Selection.add_routes(edit self, routes: [Route], waters: Waters, room: Room) -> List<RouteFate> {
   proved require @slot_of.size == waters.places.size
   proved require every place, each in waters.places { @has(place) == each.is_hazard_inside() }
   claim keeps_all(self, old self)
-  claim if old @places.size <= limits.marks { @places.size <= limits.marks }
-  claim result.size == routes.size and result.count(fate => fate is :kept) <= limits.routes
+  claim if old @places.size <= room.for_marks() { @places.size <= room.for_marks() }
+  claim result.size == routes.size and result.count(fate => fate is :kept) <= room.holds.routes
   claim every index, route in routes {
-    if result[index] is :kept { is_sailable(route, self, waters, limits) }
+    if result[index] is :kept { is_sailable(route, self, waters, room) }
   }
 
-  claim every index, fate in result { is_due(fate, result[..index], routes, waters, limits) }
+  claim every index, fate in result { is_due(fate, result[..index], routes, waters, room) }
   claim every place in 0..@slot_of.size {
     if @has(place) { is_taken(place, result, routes, waters) }
   }
@@ -204,11 +200,9 @@ fn Selection.add_routes(
       if @has(place) { is_taken(place, fates, routes, waters) }
     }
 
-    invariant every at, fate in fates { is_due(fate, fates[..at], routes, waters, limits) }
+    invariant every at, fate in fates { is_due(fate, fates[..at], routes, waters, room) }
     invariant next_to_try <= routes.size and every at in index..next_to_try {
-      if is_eligible(routes[at], waters, limits) {
-        lacks_room(self, routes[at].stops, waters, limits.marks)
-      }
+      if is_eligible(routes[at], waters, room) { lacks_room(self, routes[at].stops, waters, room) }
     }
 
     if not waters.wants(route.stops) {
@@ -217,11 +211,11 @@ fn Selection.add_routes(
       fates.push(:goes_nowhere)
     } else if kept.get(route.stops) is some(earlier) {
       fates.push(:same_as(earlier))
-    } else if route.stops.size > limits.stops {
+    } else if route.stops.size > room.holds.stops {
       fates.push(:too_long)
-    } else if kept.size >= limits.routes {
+    } else if kept.size >= room.holds.routes {
       fates.push(:no_room_for_route)
-    } else if index >= next_to_try and @add_route(route.stops, waters, limits.marks) {
+    } else if index >= next_to_try and @add_route(route.stops, waters, room) {
       kept[route.stops] = index
       fates.push(:kept)
     } else {
@@ -232,7 +226,7 @@ fn Selection.add_routes(
       )
       fates.push(:no_room_for_marks)
       if index >= next_to_try {
-        next_to_try = index + 1 + @count_without_room(routes[index + 1..], waters, limits)
+        next_to_try = index + 1 + @count_without_room(routes[index + 1..], waters, room)
       }
     }
   }
@@ -242,40 +236,38 @@ fn Selection.add_routes(
 
 // Returns how many routes come before the first one that could be added. Once one route has failed,
 // thousands more may, each after a long search, so this uses all cores.
-fn Selection.count_without_room(self, routes: [Route], waters: Waters, limits: Limits) -> Size {
+fn Selection.count_without_room(self, routes: [Route], waters: Waters, room: Room) -> Size {
   claim result <= routes.size and every at in 0..result {
-    if is_eligible(routes[at], waters, limits) {
-      lacks_room(self, routes[at].stops, waters, limits.marks)
-    }
+    if is_eligible(routes[at], waters, room) { lacks_room(self, routes[at].stops, waters, room) }
   }
 
   parallel.find_where(routes, route => {
-    is_eligible(route, waters, limits) and @refusal_of(route.stops, waters, limits.marks) is none
+    is_eligible(route, waters, room) and @refusal_of(route.stops, waters, room) is none
   }) else routes.size
 }
 
 // The refusal is the `some` here, since a proof learns nothing from a none inside a search.
-fn Selection.refusal_of(self, stops: [Size], waters: Waters, room: Size) -> RouteFate? {
+fn Selection.refusal_of(self, stops: [Size], waters: Waters, room: Room) -> RouteFate? {
   claim if result is not none { lacks_room(self, stops, waters, room) }
 
   if @missing_for(stops, waters, room) is none { :no_room_for_marks } else { none }
 }
 
-fn is_eligible(route: Route, waters: Waters, limits: Limits) -> Bool {
-  waters.wants(route.stops) and 2 <= route.stops.size <= limits.stops
+fn is_eligible(route: Route, waters: Waters, room: Room) -> Bool {
+  waters.wants(route.stops) and 2 <= route.stops.size <= room.holds.stops
 }
 
-spec fn lacks_room(selection: Selection, stops: [Size], waters: Waters, room: Size) -> Bool {
+spec fn lacks_room(selection: Selection, stops: [Size], waters: Waters, room: Room) -> Bool {
   range_list(0, selection.slot_of.size)
       .count(place => is_on(place, selection.places) or waters.needs(stops, place))
-    > room
+    > room.for_marks()
 }
 
 // Adds all that a route needs, or else returns false and adds none of it.
-fn Selection.add_route(edit self, stops: [Size], waters: Waters, room: Size) -> Bool {
+fn Selection.add_route(edit self, stops: [Size], waters: Waters, room: Room) -> Bool {
   claim keeps_all(self, old self)
   claim if result {
-    @places.size <= room and has_all_for(stops, self, waters)
+    @places.size <= room.for_marks() and has_all_for(stops, self, waters)
   } else {
     self == old self and lacks_room(self, stops, waters, room)
   }
@@ -296,9 +288,9 @@ fn Selection.add_route(edit self, stops: [Size], waters: Waters, room: Size) -> 
 
 // Returns the places that a route needs and the selection lacks: its stops, and then its hazards in
 // the order given. Returns none as soon as they're too many for the room.
-fn Selection.missing_for(self, stops: [Size], waters: Waters, room: Size) -> List<Size>? {
+fn Selection.missing_for(self, stops: [Size], waters: Waters, room: Room) -> List<Size>? {
   claim if result is some(found) {
-    @places.size + found.size <= room
+    @places.size + found.size <= room.for_marks()
       and (every place in found { waters.needs(stops, place) })
       and (every stop in stops { is_on(stop, @places) or found.has(stop) })
       and every leg in 1..stops.size {
@@ -324,12 +316,12 @@ fn Selection.missing_for(self, stops: [Size], waters: Waters, room: Size) -> Lis
       }
     }
 
-    if @places.size + missing.size > room { break }
+    if @places.size + missing.size > room.for_marks() { break }
     missing.extend(waters.hazards_near(stops[leg - 1], stops[leg]).filter(place => not @has(place)))
   }
 
   places = missing.keys()
-  if @places.size + places.size > room {
+  if @places.size + places.size > room.for_marks() {
     proof distinct_places_are_counted(
       @places + places,
       @slot_of.size,
@@ -344,10 +336,10 @@ fn Selection.missing_for(self, stops: [Size], waters: Waters, room: Size) -> Lis
 }
 
 // Adds places in the given order for as long as there's room.
-fn Selection.fill(edit self, order: [Size], room: Size) {
+fn Selection.fill(edit self, order: [Size], room: Room) {
   claim keeps_all(self, old self)
-  claim if old @places.size <= room { @places.size <= room }
-  claim if @places.size < room {
+  claim if old @places.size <= room.for_marks() { @places.size <= room.for_marks() }
+  claim if @places.size < room.for_marks() {
     every place in order { place < @slot_of.size and @has(place) }
   }
 
@@ -356,7 +348,7 @@ fn Selection.fill(edit self, order: [Size], room: Size) {
   }
 
   for place in order {
-    if @places.size < room { @add(place) }
+    if @places.size < room.for_marks() { @add(place) }
   }
 }
 

@@ -1,5 +1,5 @@
 import ./chart { Kind }
-import ./samples { north, route }
+import ./samples { north, room_of, route }
 
 fn candidate(kind: Kind, boats: Size) -> Candidate {
   Candidate { kind, position: north(0), boats, is_inside: true }
@@ -9,7 +9,7 @@ fn waters_of(kinds: [Kind]) -> Waters {
   Waters(kinds.map(kind => candidate(kind, 1)), has_area: false)
 }
 
-fn room_for(marks: Size) -> Limits { Limits { marks, routes: 2, stops: 4 } }
+fn room_for(marks: Size) -> Room { room_of(marks, routes: 2, stops: 4) }
 
 test "hazards get room first, then routes, then the rest" {
   waters = waters_of([:approach, :turn, :wreck, :ground, :snag, :rock])
@@ -18,7 +18,18 @@ test "hazards get room first, then routes, then the rest" {
   expect fit(waters, routes, room_for(5)).selection.places == [2, 4, 5, 1, 3]
   expect fit(waters, routes, room_for(4)).selection.places == [2, 4, 5, 0]
   expect fit(waters, routes, room_for(3)).selection.places == [2, 4, 5]
-  expect fit(waters, routes, room_for(2)) fails TooManyHazards { hazards: 3 }
+  expect fit(waters, routes, room_for(2)) fails TooManyHazards { hazards: 3, spare_that_fits: none }
+}
+
+test "spare slots take room from the marks, and a refusal says how many could be spared" {
+  waters = waters_of([:approach, :wreck, :rock])
+  holds = room_for(5).holds
+  expect fit(waters, [], Room { holds, spare: 2 }).selection.places == [1, 2, 0]
+  expect fit(waters, [], Room { holds, spare: 3 }).selection.places == [1, 2]
+  expect fit(waters, [], Room { holds, spare: each(4, 5) }) fails TooManyHazards {
+    hazards: 2,
+    spare_that_fits: 3,
+  }
 }
 
 test "other places go by kind, then by the number of boats, then by order" {
@@ -92,7 +103,7 @@ test "a wanted route brings its stops and then its hazards in the order given, o
   expect fit(waters, routes, room_for(6)).selection.places == [4, 3, 8, 1, 0, 2]
   expect fit(waters, routes, room_for(5)).selection.places == [4, 3, 7]
   expect fit(waters, routes, room_for(5)).route_fates == [:no_room_for_marks]
-  expect fit(waters, routes, room_for(0)) fails TooManyHazards { hazards: 1 }
+  expect fit(waters, routes, room_for(0)) fails TooManyHazards { hazards: 1, spare_that_fits: none }
 }
 
 test "a route with no place inside isn't wanted, whatever else is wrong with it" {

@@ -9,7 +9,7 @@ import ./combine { NothingInside, combine }
 import ./fit { TooManyHazards }
 import ./listing
 import ./merge { TooCoarse }
-import ./plotter { Limits, Plotter, limits_of }
+import ./plotter { Plotter, Room, limits_of }
 import ./pool { Pool }
 import ./promises { has_only_shared_marks, has_only_whole_routes, keeps_marks, room_in }
 import ./report
@@ -61,12 +61,6 @@ Options is cli.Cli {
   out as "-o --out"
 }
 
-// The file is made as if the plotter didn't have the spare slots.
-fn Options.limits(self) -> Limits {
-  full = limits_of(@plotter)
-  Limits { ..full, marks: full.marks - (@spare else 0) }
-}
-
 // The ways that a run can fail. Each one holds the message for the user.
 type Failure = cannot_fit(Text) | bad_input(Text) | write_failed(Text)
 
@@ -93,17 +87,16 @@ spec fn is_apart_from_report(path: Path) -> Bool {
 // The bytes hold exactly the chart that `combine` made from these files, with these options, and
 // that chart keeps the promises.
 spec fn is_combination(bytes: [u8], files: [cli.File], options: Options) -> Bool {
-  any combine(pool, plotter, limits, tolerance, area) returned combined {
+  any combine(pool, plotter, room, tolerance, area) returned combined {
     were_read(pool.charts, files)
       and plotter == options.plotter
-      and limits.marks == limits_of(plotter).marks - (options.spare else 0)
-      and limits.routes == limits_of(plotter).routes
-      and limits.stops == limits_of(plotter).stops
+      and room.holds == limits_of(plotter)
+      and room.spare == (options.spare else 0)
       and tolerance == 1000 * options.tolerance
       and area == options.area
       and chart_file.decode(bytes) == ChartFile { plotter, chart: combined.chart }
       and room_in(combined.chart, plotter) >= (options.spare else 0)
-      and keeps_marks(combined.chart, pool.charts, limits, tolerance, area)
+      and keeps_marks(combined.chart, pool.charts, room, tolerance, area)
       and has_only_shared_marks(combined.chart, pool.charts, plotter)
       and has_only_whole_routes(combined.chart, pool.charts, plotter, tolerance)
   }
@@ -138,9 +131,9 @@ spec fn holds_private_mark(bytes: [u8]) -> Bool {
 
 spec fn has_saved_and_told(files: [cli.File]) -> Bool {
   (io.save_new returned _ or io.save returned _)
-    and any combine(pool, _, limits, _, _) returned combined {
+    and any combine(pool, _, room, _, _) returned combined {
       any print(text) returned _ {
-        text == report.left_out(pool, combined, names_of(files), limits)
+        text == report.left_out(pool, combined, names_of(files), room.holds)
       }
     }
 }
@@ -255,10 +248,10 @@ fn combine_files(files: [cli.File], options: Options) fails Failure {
   pool = read_pool(files, options.out)
   refuse_protected_file(options)
   plotter = options.plotter
-  limits = options.limits()
+  room = Room { holds: limits_of(plotter), spare: options.spare else 0 }
   file_names = names_of(files)
   tolerance = Int(options.tolerance) * 1000
-  combined = combine(pool, plotter, limits, tolerance, options.area) catch e {
+  combined = combine(pool, plotter, room, tolerance, options.area) catch e {
     fail match e {
       TooCoarse(problem) =>
         Failure.cannot_fit(report.too_coarse(problem, pool, file_names, plotter))
@@ -275,7 +268,7 @@ fn combine_files(files: [cli.File], options: Options) fails Failure {
   print(report.summary(pool, combined, plotter))
   if options.spare is not none { print(report.room_left(combined.chart, plotter)) }
   print(report.area_summary(pool, combined, options.area))
-  print(report.left_out(pool, combined, file_names, limits))
+  print(report.left_out(pool, combined, file_names, room.holds))
   if options.details { print(report.details(pool, combined, file_names)) }
 }
 

@@ -6,13 +6,18 @@ pub table Plotter | revision: u8 | unit: Unit | name_size: Size {
   new             | 2            | 3          | 32
 }
 
-// `stops` is the limit for each route.
+// What a plotter holds. `stops` is the limit for each route.
 pub data Limits { marks: Size, routes: Size, stops: Size }
 
 pub table limits_of(plotter: Plotter) -> Limits {
   :old => Limits { marks: 500, routes: 20, stops: 30 }
   :new => Limits { marks: 20_000, routes: 500, stops: 200 }
 }
+
+// What a combined file may fill: the plotter, apart from the slots that --spare keeps free.
+pub data Room { holds: Limits, spare: Size = 0 } where spare <= holds.marks
+
+pub fn Room.for_marks(self) -> Size { @holds.marks - @spare }
 
 // Returns the byte that the old plotter stores for a character, if it has that character.
 pub fn old_byte(letter: Char) -> u8? {

@@ -3,15 +3,15 @@
 import ./area { Bounds, is_inside }
 import ./chart { Chart, Mark, Route, without_repeats }
 import ./names { Wish, is_name_for }
-import ./plotter { Limits, Plotter, limits_of }
+import ./plotter { Plotter, Room, limits_of }
 import ./position { Millimeters, distance }
 
 // Rules 1, 2 and 6. Each shared mark inside the area has one of its kind within the tolerance, or
-// else it's no hazard and the plotter is full. The limits leave out any spare slots.
+// else it's no hazard and the plotter is full. Spare slots count as taken.
 pub spec fn keeps_marks(
   written: Chart,
   boats: [Chart],
-  limits: Limits,
+  room: Room,
   tolerance: Millimeters,
   area: [Bounds],
 ) -> Bool {
@@ -20,9 +20,13 @@ pub spec fn keeps_marks(
       mark.is_private
         or not is_inside(mark.position, area)
         or any kept in written.marks { is_near(kept, mark, tolerance) }
-        or (mark.kind is not :wreck | :snag | :rock and written.marks.size == limits.marks)
+        or (mark.kind is not :wreck | :snag | :rock and is_full(written, room))
     }
   }
+}
+
+pub spec fn is_full(written: Chart, room: Room) -> Bool {
+  written.marks.size + room.spare == room.holds.marks
 }
 
 // Rule 9. The number of marks that can still be saved once the plotter has loaded the chart.

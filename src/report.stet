@@ -30,10 +30,8 @@ pub fn too_many_hazards(problem: TooManyHazards, plotter: Plotter, area: [Bounds
   }
 
   holds = limits_of(plotter).marks
-
-  // Hazards that the plotter could hold were refused because of --spare.
-  remedies = if problem.hazards <= holds {
-    "Lower --spare to {holds - problem.hazards}, combine fewer files"
+  remedies = if problem.spare_that_fits is some(spare) {
+    "Lower --spare to {spare}, combine fewer files"
   } else {
     "Combine fewer files"
   }

@@ -1,6 +1,7 @@
 import ./chart { Kind, Mark }
 import ./combine { combine }
 import ./fleet { Boat, Capacity, Sighting, Spot, chart_of, is_close, pool_of, tolerance }
+import ./plotter { Room }
 
 // Hazards are rare, or most runs would be refused for having too many.
 table Sort     | kind: Kind | is_private: Bool {
@@ -79,7 +80,9 @@ test "the report tells the truth about each mark and route, exactly once" (
   file_names = List.filled_by(boats.size, file => "boat{file}")
   limits = Limits { marks, routes, stops }
   pool = pool_of(charts)
-  combined = combine(pool, :old, limits, tolerance) catch TooManyHazards(_) { return }
+  combined = combine(pool, :old, Room { holds: limits }, tolerance) catch TooManyHazards(_) {
+    return
+  }
 
   // Rows are crossed off as they're explained.
   var rows =

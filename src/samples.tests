@@ -2,6 +2,7 @@
 import codec
 import unicode
 import ./chart { Kind, Mark, Route }
+import ./plotter { Limits, Room }
 import ./position { Position }
 
 pub fn at(latitude: F64, longitude: F64) -> Position {
@@ -42,6 +43,11 @@ pub fn off_reine(name: Str, kind: Kind, north: Int, east: Int) -> Mark {
 }
 
 pub fn route(name: Str, stops: [Size]) -> Route { Route { name, stops } }
+
+// All of a plotter that holds this much.
+pub fn room_of(marks: Size, routes: Size, stops: Size) -> Room {
+  Room { holds: Limits { marks, routes, stops } }
+}
 
 // Spaces may set the fields apart.
 pub fn hex(text: Str) -> List<u8> {

@@ -6,7 +6,7 @@ import ./fit { TooManyHazards }
 import ./fleet { Boat, Spot, chart_of, pool_of, shared_sightings }
 import ./listing { section }
 import ./merge { merge }
-import ./plotter { Limits }
+import ./plotter { Limits, Room }
 import ./report
 import ./samples { north }
 
@@ -107,7 +107,7 @@ test "with an area, the file and the report are what the rules say" (
   boats: List<Boat<(Kind, Spot), Stops>>,
   first: Span,
   second: Span?,
-  room: MarkLimit,
+  marks: MarkLimit,
   routes: Few,
 ) {
   pool = pool_of(List.filled_by(boats.size, file => {
@@ -118,7 +118,8 @@ test "with an area, the file and the report are what the rules say" (
   var spans: List<Span> = [first]
   if second is some(span) { spans.push(span) }
   area = spans.map(span => span.bounds())
-  limits = Limits { marks: room, routes, stops: 4 }
+  limits = Limits { marks, routes, stops: 4 }
+  room = Room { holds: limits }
 
   merged = merge(pool.marks.map(pooled => pooled.mark), 500, tolerance)
   var places = merged.places.map(_ => Place { marks: [], files: Set() })
@@ -130,13 +131,17 @@ test "with an area, the file and the report are what the rules say" (
   inside = places.filter(place => place.is_in(spans))
   var model = Model { written: inside.filter(place => place.is_hazard()) }
   if inside.is_empty() {
-    expect combine(pool, :old, limits, tolerance, area) fails NothingInside {}
+    expect combine(pool, :old, room, tolerance, area) fails NothingInside {}
     return
   }
 
   hazards = model.written.size
-  if hazards > room {
-    expect combine(pool, :old, limits, tolerance, area) fails TooManyHazards { hazards }
+  if hazards > marks {
+    expect combine(pool, :old, room, tolerance, area) fails TooManyHazards {
+      hazards,
+      spare_that_fits: none,
+    }
+
     return
   }
 
@@ -147,10 +152,10 @@ test "with an area, the file and the report are what the rules say" (
   }
 
   for place in inside.sorted_by(each => (each.marks[0].kind.code, -each.files.size)) {
-    if model.written.size < room { _ = model.written.push_unique(place) }
+    if model.written.size < marks { _ = model.written.push_unique(place) }
   }
 
-  combined = combine(pool, :old, limits, tolerance, area)
+  combined = combine(pool, :old, room, tolerance, area)
   chart = combined.chart
   expect chart.marks == model.written.map(place => place.marks[0])
   expect chart.routes.map(each => each.stops.map(stop => chart.marks[stop]))

@@ -16,18 +16,18 @@ spec fn slots_are_near(combined: Combined, pool: Pool, tolerance: Millimeters) -
 proof fn marks_are_kept(
   combined: Combined,
   pool: Pool,
-  limits: Limits,
+  room: Room,
   tolerance: Millimeters,
   area: [Bounds],
 ) {
   require slots_are_near(combined, pool, tolerance)
   require every index, pooled in pool.marks {
     if combined.leaves_out(index) and is_inside(pooled.mark.position, area) {
-      not pooled.mark.kind.is_hazard and combined.chart.marks.size == limits.marks
+      not pooled.mark.kind.is_hazard and combined.chart.marks.size == room.for_marks()
     }
   }
 
-  claim keeps_marks(combined.chart, pool.charts, limits, tolerance, area)
+  claim keeps_marks(combined.chart, pool.charts, room, tolerance, area)
 
   // Each shared mark is in the pool, so it's enough to show this of the pool's marks.
   prove every index, pooled in pool.marks {

@@ -3,7 +3,7 @@
 import parallel
 import ./chart { Route }
 import ./plotter { Room }
-import ./waters { Candidate, Waters, is_on }
+import ./waters { Candidate, Waters, is_among }
 
 // `spare_that_fits` is the largest --spare that would leave room for the hazards. It's none if the
 // plotter can't hold them at all.
@@ -221,7 +221,7 @@ fn Selection.add_routes(edit self, routes: [Route], waters: Waters, room: Room) 
     } else {
       proof count_at_most(
         range_list(0, waters.places.size),
-        place => is_on(place, @places) or waters.needs(route.stops, place),
+        place => is_among(place, @places) or waters.needs(route.stops, place),
         place => is_taken(place, fates, routes, waters) or waters.needs(route.stops, place),
       )
       fates.push(:no_room_for_marks)
@@ -259,7 +259,7 @@ fn is_eligible(route: Route, waters: Waters, room: Room) -> Bool {
 
 spec fn lacks_room(selection: Selection, stops: [Size], waters: Waters, room: Room) -> Bool {
   range_list(0, selection.slot_of.size)
-      .count(place => is_on(place, selection.places) or waters.needs(stops, place))
+      .count(place => is_among(place, selection.places) or waters.needs(stops, place))
     > room.for_marks()
 }
 
@@ -292,16 +292,17 @@ fn Selection.missing_for(self, stops: [Size], waters: Waters, room: Room) -> Lis
   claim if result is some(found) {
     @places.size + found.size <= room.for_marks()
       and (every place in found { waters.needs(stops, place) })
-      and (every stop in stops { is_on(stop, @places) or found.has(stop) })
+      and (every stop in stops { is_among(stop, @places) or found.has(stop) })
       and every leg in 1..stops.size {
         every hazard in waters.hazards_near(stops[leg - 1], stops[leg]) {
-          is_on(hazard, @places) or found.has(hazard)
+          is_among(hazard, @places) or found.has(hazard)
         }
       }
   } else {
     lacks_room(self, stops, waters, room)
   }
 
+  // A Set keeps the order in which its items were added, so the stops stay first, in their order.
   var missing = Set.of(stops.filter(place => not @has(place)))
   stop_count = missing.size
   for leg in 1..stops.size {
@@ -309,10 +310,10 @@ fn Selection.missing_for(self, stops: [Size], waters: Waters, room: Room) -> Lis
       place < @slot_of.size and not @has(place) and waters.needs(stops, place)
     }
 
-    invariant every stop in stops { is_on(stop, @places) or missing.has(stop) }
+    invariant every stop in stops { is_among(stop, @places) or missing.has(stop) }
     invariant every done in 1..leg {
       every hazard in waters.hazards_near(stops[done - 1], stops[done]) {
-        is_on(hazard, @places) or missing.has(hazard)
+        is_among(hazard, @places) or missing.has(hazard)
       }
     }
 
@@ -325,7 +326,7 @@ fn Selection.missing_for(self, stops: [Size], waters: Waters, room: Room) -> Lis
     proof distinct_places_are_counted(
       @places + places,
       @slot_of.size,
-      place => is_on(place, @places) or waters.needs(stops, place),
+      place => is_among(place, @places) or waters.needs(stops, place),
     )
     return none
   }
@@ -344,7 +345,7 @@ fn Selection.fill(edit self, order: [Size], room: Room) {
   }
 
   claim every place in 0..@slot_of.size {
-    if @has(place) { (old self).has(place) or is_on(place, order) }
+    if @has(place) { (old self).has(place) or is_among(place, order) }
   }
 
   for place in order {

@@ -55,10 +55,10 @@ pub fn Waters.brought_by(self, stops: [Size]) -> Set<Size> {
 
 // A route needs its stops, and the hazards that are found near its legs.
 pub spec fn Waters.needs(self, stops: [Size], place: Int) -> Bool {
-  is_on(place, stops)
-    or any leg in 1..stops.size { is_on(place, @hazards_near(stops[leg - 1], stops[leg])) }
+  is_among(place, stops)
+    or any leg in 1..stops.size { is_among(place, @hazards_near(stops[leg - 1], stops[leg])) }
 }
 
-pub spec fn is_on(place: Int, stops: [Size]) -> Bool {
-  any stop in stops { stop == place }
+pub spec fn is_among(place: Int, places: [Size]) -> Bool {
+  any each in places { each == place }
 }

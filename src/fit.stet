@@ -2,7 +2,7 @@
 // with all that they need, and then the other places inside.
 import parallel
 import ./chart { Route }
-import ./plotter { Room }
+import ./plotter { Limits, Room }
 import ./waters { Candidate, Waters, is_among }
 
 // `spare_that_fits` is the largest --spare that would leave room for the hazards. It's none if the
@@ -171,6 +171,9 @@ fn select_hazards(candidates: [Candidate]) -> Selection {
   selection
 }
 
+// Maps the stops of each route that's been kept to its index.
+type KeptRoutes = Map<List<Size>, Size>
+
 // Routes are tried in order. One that doesn't fit doesn't stop a later one that does.
 fn Selection.add_routes(edit self, routes: [Route], waters: Waters, room: Room) -> List<RouteFate> {
   proved require @slot_of.size == waters.places.size
@@ -187,74 +190,97 @@ fn Selection.add_routes(edit self, routes: [Route], waters: Waters, room: Room) 
     if @has(place) { is_taken(place, result, routes, waters) }
   }
 
-  var fates = List<RouteFate>(), kept = Map<List<Size>, Size>()
-  var next_to_try = 0  // No route before this one has room for its marks.
-  for index, route in routes {
-    invariant fates.size == index and @slot_of.size == waters.places.size
-    invariant kept.size == fates.count(fate => fate is :kept)
-    invariant every stops, at in kept {
-      at < index and fates[at] is :kept and routes[at].stops == stops
-    }
-
-    invariant every place in 0..@slot_of.size {
-      if @has(place) { is_taken(place, fates, routes, waters) }
-    }
-
+  var fates = List<RouteFate>(), kept = KeptRoutes()
+  while fates.size < routes.size {
+    invariant fates.size <= routes.size and @slot_of.size == waters.places.size
+    invariant is_up_to_date(self, kept, fates, routes, waters)
     invariant every at, fate in fates { is_due(fate, fates[..at], routes, waters, room) }
-    invariant next_to_try <= routes.size and every at in index..next_to_try {
-      if is_eligible(routes[at], waters, room) { lacks_room(self, routes[at].stops, waters, room) }
-    }
 
-    if not waters.wants(route.stops) {
-      fates.push(:outside)
-    } else if route.stops.size < 2 {
-      fates.push(:goes_nowhere)
-    } else if kept.get(route.stops) is some(earlier) {
-      fates.push(:same_as(earlier))
-    } else if route.stops.size > room.holds.stops {
-      fates.push(:too_long)
-    } else if kept.size >= room.holds.routes {
-      fates.push(:no_room_for_route)
-    } else if index >= next_to_try and @add_route(route.stops, waters, room) {
-      kept[route.stops] = index
+    stops = routes[fates.size].stops
+    if fate_without_search(stops, kept, waters, room.holds) is some(fate) {
+      fates.push(fate)
+    } else if @add_route(stops, waters, room) {
+      kept[stops] = fates.size
       fates.push(:kept)
     } else {
-      proof count_at_most(
-        range_list(0, waters.places.size),
-        place => is_among(place, @places) or waters.needs(route.stops, place),
-        place => is_taken(place, fates, routes, waters) or waters.needs(route.stops, place),
-      )
+      proof no_room_is_due(self, fates, routes, waters, room)
       fates.push(:no_room_for_marks)
-      if index >= next_to_try {
-        next_to_try = index + 1 + @count_without_room(routes[index + 1..], waters, room)
-      }
+      @skip_to_next_that_fits(edit fates, routes, kept, waters, room)
     }
   }
 
   fates
 }
 
-// Returns how many routes come before the first one that could be added. Once one route has failed,
-// thousands more may, each after a long search, so this uses all cores.
-fn Selection.count_without_room(self, routes: [Route], waters: Waters, room: Room) -> Size {
-  claim result <= routes.size and every at in 0..result {
-    if is_eligible(routes[at], waters, room) { lacks_room(self, routes[at].stops, waters, room) }
+// Returns a route's fate, or none if that depends on whether there's room for its marks.
+fn fate_without_search(
+  stops: [Size],
+  kept: KeptRoutes,
+  waters: Waters,
+  holds: Limits,
+) -> RouteFate? {
+  if not waters.wants(stops) { return :outside }
+  if stops.size < 2 { return :goes_nowhere }
+  if kept.get(stops) is some(earlier) { return :same_as(earlier) }
+  if stops.size > holds.stops { return :too_long }
+  if kept.size >= holds.routes { return :no_room_for_route }
+  none
+}
+
+// This is only a shortcut, and gives the fates that `add_routes` would. Once one route has found no
+// room, thousands more may not, each after a long search. They change nothing, so all cores can
+// look for the next one that fits.
+fn Selection.skip_to_next_that_fits(
+  self,
+  edit fates: List<RouteFate>,
+  routes: [Route],
+  kept: KeptRoutes,
+  waters: Waters,
+  room: Room,
+) {
+  proved require fates.size <= routes.size and @slot_of.size == waters.places.size
+  proved require is_up_to_date(self, kept, fates, routes, waters)
+  proved require every at, fate in fates { is_due(fate, fates[..at], routes, waters, room) }
+  claim fates.size <= routes.size and fates.starts_with(old fates)
+  claim every fate in fates[(old fates).size..] { fate is not :kept }
+  claim is_up_to_date(self, kept, fates, routes, waters)
+  claim every at, fate in fates { is_due(fate, fates[..at], routes, waters, room) }
+
+  rest = routes[fates.size..]
+  next = parallel.find_where(rest, route => {
+    fate_without_search(route.stops, kept, waters, room.holds) is none
+      and not @has_no_room_for(route.stops, waters, room)
+  })
+
+  for route in rest[..next else rest.size] {
+    fate = fate_without_search(route.stops, kept, waters, room.holds)
+    proof if fate is none { no_room_is_due(self, fates, routes, waters, room) }
+    fates.push(fate else :no_room_for_marks)
   }
-
-  parallel.find_where(routes, route => {
-    is_eligible(route, waters, room) and @refusal_of(route.stops, waters, room) is none
-  }) else routes.size
 }
 
-// The refusal is the `some` here, since a proof learns nothing from a none inside a search.
-fn Selection.refusal_of(self, stops: [Size], waters: Waters, room: Room) -> RouteFate? {
-  claim if result is not none { lacks_room(self, stops, waters, room) }
+// This is the negative, since a proof learns nothing from a call that's false inside a search.
+fn Selection.has_no_room_for(self, stops: [Size], waters: Waters, room: Room) -> Bool {
+  claim if result { lacks_room(self, stops, waters, room) }
 
-  if @missing_for(stops, waters, room) is none { :no_room_for_marks } else { none }
+  @missing_for(stops, waters, room) is none
 }
 
-fn is_eligible(route: Route, waters: Waters, room: Room) -> Bool {
-  waters.wants(route.stops) and 2 <= route.stops.size <= room.holds.stops
+// `kept` has the routes that these fates keep, and the selection has only what they leave taken.
+spec fn is_up_to_date(
+  selection: Selection,
+  kept: KeptRoutes,
+  fates: [RouteFate],
+  routes: [Route],
+  waters: Waters,
+) -> Bool {
+  kept.size == fates.count(fate => fate is :kept)
+    and (every stops, at in kept {
+      at < fates.size and at < routes.size and fates[at] is :kept and routes[at].stops == stops
+    })
+    and every place in 0..selection.slot_of.size {
+      if selection.has(place) { is_taken(place, fates, routes, waters) }
+    }
 }
 
 spec fn lacks_room(selection: Selection, stops: [Size], waters: Waters, room: Room) -> Bool {
@@ -361,6 +387,31 @@ fn by_priority(candidates: [Candidate]) -> List<Size> {
     .filled_by(candidates.size, place => Size(place))
     .filter(place => candidates[place].is_inside)
     .sorted_by(place => (Int(candidates[place].kind), -candidates[place].boats))
+}
+
+// All that the selection has is taken, so a route that it lacks room for has a true reason.
+proof fn no_room_is_due(
+  selection: Selection,
+  fates: [RouteFate],
+  routes: [Route],
+  waters: Waters,
+  room: Room,
+) {
+  require fates.size < routes.size and selection.slot_of.size == waters.places.size
+  require waters.wants(routes[fates.size].stops)
+  require lacks_room(selection, routes[fates.size].stops, waters, room)
+  require every place in 0..selection.slot_of.size {
+    if selection.has(place) { is_taken(place, fates, routes, waters) }
+  }
+
+  claim is_due(:no_room_for_marks, fates, routes, waters, room)
+
+  stops = routes[fates.size].stops
+  count_at_most(
+    range_list(0, waters.places.size),
+    place => is_among(place, selection.places) or waters.needs(stops, place),
+    place => is_taken(place, fates, routes, waters) or waters.needs(stops, place),
+  )
 }
 
 proof fn count_at_most(places: [Int], narrow: fn(Int) -> Bool, wide: fn(Int) -> Bool) {

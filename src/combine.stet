@@ -15,7 +15,7 @@ import ./promises {
 }
 import ./waters { Candidate, Waters }
 
-part proofs/combine
+part combine_claims, proofs/combine
 
 pub data Combined {
   chart: Chart,
@@ -57,6 +57,7 @@ pub fn combine(
   tolerance: Millimeters,
   area: [Bounds] = [],
 ) -> Combined fails TooCoarse | NothingInside | TooManyHazards {
+  // What a skipper relies on. The first three are in promises.stet.
   claim if succeeds {
     keeps_marks(result.chart, pool.charts, room, tolerance, area)
   }
@@ -66,147 +67,31 @@ pub fn combine(
     has_only_whole_routes(result.chart, pool.charts, plotter, tolerance)
   }
 
-  // A mark is in the chart, as its own kind and within the tolerance, or else its place is outside,
-  // or it's no hazard and the plotter is full.
   claim if succeeds {
-    every index, pooled in pool.marks {
-      if result.slot_of(index) is some(slot) {
-        slot < result.chart.marks.size and is_near(result.chart.marks[slot], pooled.mark, tolerance)
-      } else {
-        not result.wants(index)
-          or (not pooled.mark.kind.is_hazard and result.chart.marks.size == room.for_marks())
-      }
-    }
-  }
-
-  // Every mark in the chart is where a boat put one that isn't private.
-  claim if succeeds {
-    every written in result.chart.marks {
-      any pooled in pool.marks {
-        not pooled.mark.is_private
-          and written.kind == pooled.mark.kind
-          and written.position == pooled.mark.position.rounded(plotter.unit)
-      }
-    }
-  }
-
-  // It has the position and the name of the first mark that it stands for.
-  claim if succeeds {
-    every slot, written in result.chart.marks {
-      first = result.merged.places[result.selection.places[slot]].first
-      first < pool.marks.size
-        and result.slot_of(first) == slot
-        and is_made_from(written, pool.marks[first].mark, plotter)
-    }
-  }
-
-  claim if succeeds {
-    every index in 0..pool.marks.size {
-      if result.slot_of(index) is some(slot) {
-        result.merged.places[result.selection.places[slot]].first <= index
-      }
-    }
-  }
-
-  // Every route in the chart visits all the places of one of the pool's routes, in order, and is
-  // named after it.
-  claim if succeeds {
-    result.kept_routes.size == result.chart.routes.size
-      and every index, source in result.kept_routes {
-        source < pool.routes.size
-          and follows(result.chart.routes[index], pool.routes[source].route, result)
-          and is_named_after(result.chart.routes[index], pool.routes[source].route, plotter)
-      }
-  }
-
-  // Each of the pool's routes is in the chart, or else has a true reason to be left out.
-  claim if succeeds {
-    result.route_fates.size == pool.routes.size and result.relinked.size == pool.routes.size
-  }
-
-  claim if succeeds {
-    every index, pooled in pool.routes {
-      if result.route_slot_of(index) is some(slot) {
-        slot < result.chart.routes.size and follows(result.chart.routes[slot], pooled.route, result)
-      } else {
-        result.route_fates[index] is not :kept | :same_as(_)
-      }
-    }
-  }
-
-  claim if succeeds {
-    every index, pooled in pool.routes {
-      result.relinked[index].stops
-        == without_repeats(pooled.route.stops.map(mark => result.merged.place_of[mark]))
-    }
-  }
-
-  claim if succeeds {
-    every index, fate in result.route_fates {
-      is_due(fate, result.route_fates[..index], result.relinked, result.waters, room)
-    }
-  }
-
-  // A kept route has the hazards that are found near it, and nothing else is kept from outside.
-  claim if succeeds {
-    every index in result.kept_routes {
-      has_all_for(result.relinked[index].stops, result.selection, result.waters)
-    }
-  }
-
-  claim if succeeds {
-    result.chart.marks.size == result.selection.places.size
-      and every place in result.selection.places {
-        result.waters.places[place].is_inside
-          or kept_route_needs(place, result.route_fates, result.relinked, result.waters)
-      }
-  }
-
-  // The places that those reasons count are the ones that merging the pool's marks gives.
-  claim if succeeds {
-    result.merged == merge(pool.marks.map(pooled => pooled.mark), plotter.unit, tolerance)
-  }
-
-  claim if succeeds {
-    result.waters.has_area == (area.size > 0)
-      and are_candidates(result.waters.places, pool.marks, result.merged, area)
+    fits_in(result.chart, room) and has_distinct_names(result.chart)
   }
 
   // It refuses only if a mark can't be stored within the tolerance, the area has no shared mark, or
   // the hazards inside don't fit.
-  claim if fails TooCoarse(_) {
-    any pooled in pool.marks {
-      distance(pooled.mark.position, pooled.mark.position.rounded(plotter.unit)) > tolerance
-    }
-  }
-
-  claim if fails NothingInside(_) {
-    area.size > 0 and every pooled in pool.marks { not is_inside(pooled.mark.position, area) }
-  }
-
-  claim if succeeds and area.size > 0 {
-    any pooled in pool.marks { is_inside(pooled.mark.position, area) }
-  }
-
+  claim if fails TooCoarse(_) { has_too_exact_mark(pool, plotter, tolerance) }
+  claim if fails NothingInside(_) { area.size > 0 and not has_mark_inside(pool, area) }
+  claim if succeeds and area.size > 0 { has_mark_inside(pool, area) }
   claim if fails TooManyHazards(_) {
-    candidates(
-      pool.marks,
-      merge(pool.marks.map(pooled => pooled.mark), plotter.unit, tolerance),
-      area,
-    ).count(each => each.is_hazard_inside()) > room.for_marks()
+    merged = merge(pool.marks.map(pooled => pooled.mark), plotter.unit, tolerance)
+    candidates(pool.marks, merged, area).count(each => each.is_hazard_inside()) > room.for_marks()
   }
 
-  // The plotter can hold it.
+  // The rest of the result is a true account of the chart, which the report is made from.
   claim if succeeds {
-    result.chart.marks.size <= room.for_marks()
-      and result.chart.routes.size <= room.holds.routes
-      and every route in result.chart.routes { 2 <= route.stops.size <= room.holds.stops }
+    result.merged == merge(pool.marks.map(pooled => pooled.mark), plotter.unit, tolerance)
   }
 
-  claim if succeeds {
-    are_distinct(result.chart.marks.map(mark => mark.name))
-      and are_distinct(result.chart.routes.map(route => route.name))
-  }
+  claim if succeeds { divides_places(result, pool, area) }
+  claim if succeeds { accounts_for_marks(result, pool, room, tolerance) }
+  claim if succeeds { takes_after_first_marks(result, pool, plotter) }
+  claim if succeeds { accounts_for_routes(result, pool, plotter) }
+  claim if succeeds { has_true_fates(result, pool, room) }
+  claim if succeeds { brings_just_what_routes_need(result) }
 
   merged = merge(pool.marks.map(pooled => pooled.mark), plotter.unit, tolerance)
   waters = Waters(candidates(pool.marks, merged, area), has_area: not area.is_empty())
@@ -234,27 +119,6 @@ pub fn combine(
   proof marks_are_kept(combined, pool, room, tolerance, area)
   proof routes_are_whole(combined, pool, plotter, tolerance)
   combined
-}
-
-spec fn follows(written: Route, original: Route, combined: Combined) -> Bool {
-  written.stops.map(slot => combined.selection.places[slot])
-    == without_repeats(original.stops.map(mark => combined.merged.place_of[mark]))
-}
-
-// There's one for each place. It's inside if any of its marks is, where its boat put it.
-spec fn are_candidates(
-  found: [Candidate],
-  marks: [PooledMark],
-  merged: Merged,
-  area: [Bounds],
-) -> Bool {
-  found.size == merged.places.size and every at, place in merged.places {
-    found[at].kind == place.kind
-      and found[at].position == place.position
-      and found[at].is_inside == any index, pooled in marks {
-        merged.place_of.get(index) == at and is_inside(pooled.mark.position, area)
-      }
-  }
 }
 
 fn candidates(marks: [PooledMark], merged: Merged, area: [Bounds]) -> List<Candidate> {

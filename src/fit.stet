@@ -192,8 +192,12 @@ fn Selection.add_routes(edit self, routes: [Route], waters: Waters, room: Room) 
 
   var fates = List<RouteFate>(), kept = KeptRoutes()
   while fates.size < routes.size {
-    invariant fates.size <= routes.size and @slot_of.size == waters.places.size
-    invariant is_up_to_date(self, kept, fates, routes, waters)
+    invariant fates.size <= routes.size and has_only_taken(self, fates, routes, waters)
+    invariant kept.size == fates.count(fate => fate is :kept)
+    invariant every stops, at in kept {
+      at < fates.size and fates[at] is :kept and routes[at].stops == stops
+    }
+
     invariant every at, fate in fates { is_due(fate, fates[..at], routes, waters, room) }
 
     stops = routes[fates.size].stops
@@ -203,7 +207,7 @@ fn Selection.add_routes(edit self, routes: [Route], waters: Waters, room: Room) 
       kept[stops] = fates.size
       fates.push(:kept)
     } else {
-      proof no_room_is_due(self, fates, routes, waters, room)
+      proof no_room_is_due(stops, self, fates, routes, waters, room)
       fates.push(:no_room_for_marks)
       @skip_to_next_that_fits(edit fates, routes, kept, waters, room)
     }
@@ -238,14 +242,6 @@ fn Selection.skip_to_next_that_fits(
   waters: Waters,
   room: Room,
 ) {
-  proved require fates.size <= routes.size and @slot_of.size == waters.places.size
-  proved require is_up_to_date(self, kept, fates, routes, waters)
-  proved require every at, fate in fates { is_due(fate, fates[..at], routes, waters, room) }
-  claim fates.size <= routes.size and fates.starts_with(old fates)
-  claim every fate in fates[(old fates).size..] { fate is not :kept }
-  claim is_up_to_date(self, kept, fates, routes, waters)
-  claim every at, fate in fates { is_due(fate, fates[..at], routes, waters, room) }
-
   rest = routes[fates.size..]
   next = parallel.find_where(rest, route => {
     fate_without_search(route.stops, kept, waters, room.holds) is none
@@ -253,9 +249,8 @@ fn Selection.skip_to_next_that_fits(
   })
 
   for route in rest[..next else rest.size] {
-    fate = fate_without_search(route.stops, kept, waters, room.holds)
-    proof if fate is none { no_room_is_due(self, fates, routes, waters, room) }
-    fates.push(fate else :no_room_for_marks)
+    proof no_room_is_due(route.stops, self, fates, routes, waters, room)
+    fates.push(fate_without_search(route.stops, kept, waters, room.holds) else :no_room_for_marks)
   }
 }
 
@@ -266,21 +261,16 @@ fn Selection.has_no_room_for(self, stops: [Size], waters: Waters, room: Room) ->
   @missing_for(stops, waters, room) is none
 }
 
-// `kept` has the routes that these fates keep, and the selection has only what they leave taken.
-spec fn is_up_to_date(
+// The selection has only the hazards inside, and what the routes that these fates keep need.
+spec fn has_only_taken(
   selection: Selection,
-  kept: KeptRoutes,
   fates: [RouteFate],
   routes: [Route],
   waters: Waters,
 ) -> Bool {
-  kept.size == fates.count(fate => fate is :kept)
-    and (every stops, at in kept {
-      at < fates.size and at < routes.size and fates[at] is :kept and routes[at].stops == stops
-    })
-    and every place in 0..selection.slot_of.size {
-      if selection.has(place) { is_taken(place, fates, routes, waters) }
-    }
+  selection.slot_of.size == waters.places.size and every place in 0..selection.slot_of.size {
+    if selection.has(place) { is_taken(place, fates, routes, waters) }
+  }
 }
 
 spec fn lacks_room(selection: Selection, stops: [Size], waters: Waters, room: Room) -> Bool {
@@ -389,29 +379,29 @@ fn by_priority(candidates: [Candidate]) -> List<Size> {
     .sorted_by(place => (Int(candidates[place].kind), -candidates[place].boats))
 }
 
-// All that the selection has is taken, so a route that it lacks room for has a true reason.
+// If all that the selection has is taken, a route that it lacks room for has a true reason.
 proof fn no_room_is_due(
+  stops: [Size],
   selection: Selection,
   fates: [RouteFate],
   routes: [Route],
   waters: Waters,
   room: Room,
 ) {
-  require fates.size < routes.size and selection.slot_of.size == waters.places.size
-  require waters.wants(routes[fates.size].stops)
-  require lacks_room(selection, routes[fates.size].stops, waters, room)
-  require every place in 0..selection.slot_of.size {
-    if selection.has(place) { is_taken(place, fates, routes, waters) }
+  require fates.size < routes.size and routes[fates.size].stops == stops
+
+  spec is_short = has_only_taken(selection, fates, routes, waters)
+    and waters.wants(stops)
+    and lacks_room(selection, stops, waters, room)
+  claim if is_short { is_due(:no_room_for_marks, fates, routes, waters, room) }
+
+  if is_short {
+    count_at_most(
+      range_list(0, waters.places.size),
+      place => is_among(place, selection.places) or waters.needs(stops, place),
+      place => is_taken(place, fates, routes, waters) or waters.needs(stops, place),
+    )
   }
-
-  claim is_due(:no_room_for_marks, fates, routes, waters, room)
-
-  stops = routes[fates.size].stops
-  count_at_most(
-    range_list(0, waters.places.size),
-    place => is_among(place, selection.places) or waters.needs(stops, place),
-    place => is_taken(place, fates, routes, waters) or waters.needs(stops, place),
-  )
 }
 
 proof fn count_at_most(places: [Int], narrow: fn(Int) -> Bool, wide: fn(Int) -> Bool) {

@@ -1,11 +1,23 @@
 # plotmerge
 
-Combines fishing boats' waypoint and route files into one file to share. It merges nearby marks of
-the same kind, relinks the routes that use them, gives everything a short name of its own, fits it
-all into the plotter that you choose, and lists what was left out. [FORMAT.md](FORMAT.md) describes
-the two plotters' files, and [NOTES.md](NOTES.md) has the finer rules.
+plotmerge is for skippers who share their chart plotters' marks and routes, as those in a boat mutual
+do. It combines the boats' files into one that your plotter can load, whether that's the old model,
+which holds 500 marks and 20 routes, or the new one, which holds 20,000 and 500.
 
-Build it with `stet release -o out/plotmerge`, and try it on the two boats in examples/:
+It merges nearby marks of the same kind into one *place*, leads the routes through those places, and
+gives everything a short name of its own. No mark moves farther than the tolerance that you choose.
+If there isn't room for everything, it lists what it left out.
+
+Wrecks, snagged gear and rocks are *hazards*, and they're never left out to make room. The other kinds
+of mark are harbor approaches, anchorages, fishing grounds and turning points. A mark that's flagged
+as private is never written, even if it's a hazard or your own.
+
+[FORMAT.md](FORMAT.md) describes the two plotters' files, and [NOTES.md](NOTES.md) has the finer rules.
+
+## Combining files
+
+Build the program with `stet release -o out/plotmerge`, in this folder. This command then combines the
+two boats in examples/ for the old plotter, and moves no mark more than 25 m:
 
 ```text
 $ out/plotmerge combine examples/havbris.wpt examples/terna.wpt -p old -t 25 -o shared.wpt
@@ -17,6 +29,13 @@ Routes left out:
 
 Withheld as private:
   examples/havbris.wpt  1 mark, including 0 hazards
+```
+
+The result is shared.wpt, which you load into the plotter. To see what's in it first, use `show`. It
+lists the marks and routes in any plotter's file, and changes nothing. In a boat's own file it lists the
+private marks too, so take care who sees that.
+
+```text
 $ out/plotmerge show shared.wpt
 A file for the old plotter, with 7 marks and 2 routes.
 
@@ -34,6 +53,7 @@ Routes:
   HØLA      SVOLVÆR > N BØYE > HØLA
 ```
 
+`combine` needs the first three of these options:
 - `-p` or `--plotter` is `old` or `new`. The inputs may be from either.
 - `-t` or `--tolerance` is the farthest that a mark may move, in whole meters.
 - `-o` or `--out` is the file to write. It can't be one of the inputs, or the file or pipe that the
@@ -52,8 +72,8 @@ combined again can have its marks moved again.
 
 **"Private" covers only the flagged mark and the names of the routes that use it.** The same spot is
 still shared if any file has it unflagged, and so are the turns on the way to it, however near. Flag
-those too if they would give the place away. The report lists such a route by its number: `route 2`
-is the second that `show` lists for that file.
+those too if they would give the place away. A route that uses a private mark is left out, and the
+report lists it by its number: `route 2` is the second that `show` lists for that file.
 
 | Exit code | Meaning |
 |-|-|
@@ -144,12 +164,18 @@ its numbers. A number, or a compass point's initials, stays or goes whole.
 
 ## How sure it is
 
-Below, a *place* is the marks that merged into one, and it's *inside* if any of them is in your area.
-A route is *wanted* if it has a place inside. With no `--area`, every place is inside and every route
-is wanted. The slots that `--spare` keeps free count as taken.
+A rule that's *proved* has been shown by the compiler to hold for every input. One that's *only tested*
+has held for the inputs that were tried. `stet prove` and `stet test --scripts` run those checks.
 
-**Proved,** from the command line and the bytes of the files that it names, to the bytes that are
-saved. src/promises.stet states the main rules, and the top of src/main.stet ties them to the run.
+Below, a place is *inside* if a boat put any of its marks in your area. A route is *wanted* if it has a
+place inside. With no `--area`, every place is inside and every route is wanted. The slots that
+`--spare` keeps free count as taken.
+
+### What's proved
+
+These rules are proved from the command line and the bytes of the files that it names, to the bytes
+that are saved. src/promises.stet states the main ones, and the top of src/main.stet ties them to the
+run.
 
 Marks
 - Each shared mark inside your area has a mark of its kind in the new file, within your tolerance of
@@ -186,35 +212,42 @@ Your files
   file with a private mark. That's checked just before the save, so a file that another program puts
   there during the save can still be replaced.
 
-The proofs are about runs that don't panic. They take the library's word for the command line, the
-files' bytes and whether two paths are one file, and they use these parts, which are **only tested:**
-- What a file's bytes mean, and each plotter's units and limits. A second reader and writer checks
-  them, on ten full files at once.
-- The measure of distance, which is compared with Vincenty's formula, and the rounding to units.
-- How `--area` is read, which positions a box has, and which routes are wanted.
-- The search for hazards near a leg, which finds all within 500 m and none beyond 505 m. Its measure
-  is compared with a simulated boat's, on legs up to half way round the Earth. Whole runs are compared
+The proofs are about runs that don't stop at an internal error, or *panic*. They take the library's word
+for the command line, the files' bytes and whether two paths are one file.
+
+### What's checked on every run
+
+The new file is read back before it's saved, and has to give exactly the chart that was made. That's
+why the proofs reach its bytes, and it also covers the length and the letters of its names.
+
+### What's only tested
+
+The proofs rely on these parts, so a mistake in one could break a proved rule:
+- A second reader and writer, on ten full files at once, checks what a file's bytes mean, and each
+  plotter's units and limits.
+- The measure of distance is compared with Vincenty's formula, and tests check the rounding to units.
+- Tests check how `--area` is read, which positions a box has, and which routes are wanted.
+- The search near a leg should find every hazard within 500 m, and none beyond 505 m. Its measure is
+  compared with a simulated boat's, on legs up to half way round the Earth. Whole runs are compared
   with a plain model, and checked on thirty full files.
-- How a name is spelled and shortened, and which names count as the same. Generated names check that
-  "ikke" is kept, that no number or compass point is cut into another, and that no numbers are joined.
-- How the report's rows become text. Tests read it back, and match each row to the boats' files and
-  the new one, for small generated fleets and for ten full files.
+- Tests check how a name is spelled and shortened, and which names count as the same. Generated names
+  show that "ikke" is kept, that no number or compass point is cut into another, and that no numbers
+  are joined.
+- Tests read the report's text back, and match each row to the boats' files and the new one, for small
+  generated fleets and for ten full files.
 
-**Also only tested:**
-- That other marks which could merge do, and which marks get the room that hazards and routes leave.
-- That `--spare` changes nothing in a file that leaves enough room anyway, and that otherwise the last
-  marks are the ones to give way.
-- Which of the names that clash gets a number.
-- The order of the marks in the new file.
-- The report's summary, the order of its lines, its counts for the area and of private marks, the words
-  of its reasons, and `--details`.
-- That nothing printed depends on a private mark's name or position, or on the name of a route that
-  uses one.
-- That a link to an input is refused, and that a crash leaves the old output or the new one.
-- That `--replace` does replace the files that it may.
-- That a valid command line and valid files are accepted.
-- The `show` command, the error messages and the other exit codes.
-
-**Checked on every run:** the new file is read back before it's saved, and has to give exactly the
-chart that was made. That's why the proofs reach its bytes, and it also covers the length and the
-letters of its names.
+These rules are also tested, and not proved:
+- A mark merges into the nearest place of its kind that's within the tolerance.
+- The room that hazards and routes leave goes to the other places in the order that NOTES.md gives,
+  and the new file has its marks in the order that they got room.
+- `--spare` changes nothing in a file that leaves enough room anyway. Otherwise the last marks are the
+  ones to give way.
+- When names clash, the first that fits as it is keeps its name, and the others get numbers.
+- The report has the right summary, order of lines, counts for the area and of private marks, words
+  for its reasons, and `--details`.
+- Nothing that `combine` prints depends on a private mark's name or position, or on the name of a
+  route that uses one.
+- A link to an input is refused as `--out`, and a crash leaves the old output or the new one.
+- `--replace` does replace the files that it may.
+- A valid command line and valid files are accepted.
+- `show` lists what a file holds, and each failure has the right message and exit code.

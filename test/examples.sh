@@ -7,11 +7,12 @@ mkdir examples
 (cd examples && python3 -B "$project/test/make_examples.py")
 diff -r examples "$project/examples"
 
-"$PROGRAM" combine examples/havbris.wpt examples/terna.wpt -p old -t 25 -o shared.wpt > printed
-"$PROGRAM" show shared.wpt >> printed
-"$PROGRAM" combine examples/havbris.wpt examples/terna.wpt -p old -t 25 \
-  --area 68:08N,14:33E,68:11.5N,14:40E -o home.wpt >> printed
-"$PROGRAM" combine examples/terna.wpt -p old -t 25 --spare 30 -o roomy.wpt >> printed
+mkdir out
+ln -s "$PROGRAM" out/plotmerge
 
-# The README's text blocks, without their commands.
-sed -n '/^```text$/,/^```$/p' "$project/README.md" | grep -v -e '^```' -e '^\$ ' | diff - printed
+# The README's text blocks have each command after a $, and then what it prints.
+sed -n '/^```text$/,/^```$/p' "$project/README.md" | grep -v '^```' > shown
+sed -n 's/^\$ //p' shown > commands
+test -s commands
+sh -e commands > printed
+grep -v '^\$ ' shown | diff - printed

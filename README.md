@@ -242,7 +242,8 @@ These rules are also tested, and not proved:
   and the new file has its marks in the order that they got room.
 - `--spare` changes nothing in a file that leaves enough room anyway. Otherwise the last marks are the
   ones to give way.
-- When names clash, the first that fits as it is keeps its name, and the others get numbers.
+- A name that fits as it is stays with the first in the file to have it, and the others that clash with
+  it get numbers.
 - The report has the right summary, order of lines, counts for the area and of private marks, words
   for its reasons, and `--details`.
 - Nothing that `combine` prints depends on a private mark's name or position, or on the name of a

@@ -17,7 +17,11 @@ pub table limits_of(plotter: Plotter) -> Limits {
 // What a combined file may fill: the plotter, apart from the slots that --spare keeps free.
 pub data Room { holds: Limits, spare: Size = 0 } where spare <= holds.marks
 
-pub fn Room.for_marks(self) -> Size { @holds.marks - @spare }
+pub fn Room.for_marks(self) -> Size {
+  claim result + @spare == @holds.marks
+
+  @holds.marks - @spare
+}
 
 // Returns the byte that the old plotter stores for a character, if it has that character.
 pub fn old_byte(letter: Char) -> u8? {

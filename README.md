@@ -8,9 +8,10 @@ It merges nearby marks of the same kind into one *place*, leads the routes throu
 gives everything a short name of its own. No mark moves farther than the tolerance that you choose.
 If there isn't room for everything, it lists what it left out.
 
-Wrecks, snagged gear and rocks are *hazards*, and they're never left out to make room. The other kinds
-of mark are harbor approaches, anchorages, fishing grounds and turning points. A mark that's flagged
-as private is never written, even if it's a hazard or your own.
+Wrecks, snagged gear and rocks are *hazards*. They're never left out to make room, unless you choose an
+area and they lie outside it. The other kinds of mark are harbor approaches, anchorages, fishing
+grounds and turning points. A mark that's flagged as private is never written, even if it's a hazard
+or your own.
 
 [FORMAT.md](FORMAT.md) describes the two plotters' files, and [NOTES.md](NOTES.md) has the finer rules.
 
@@ -237,7 +238,7 @@ The proofs rely on these parts, so a mistake in one could break a proved rule:
   generated fleets and for ten full files.
 
 These rules are also tested, and not proved:
-- A mark merges into the nearest place of its kind that's within the tolerance.
+- Marks of one kind that are near each other, and not at the very same position, merge as NOTES.md says.
 - The room that hazards and routes leave goes to the other places in the order that NOTES.md gives,
   and the new file has its marks in the order that they got room.
 - `--spare` changes nothing in a file that leaves enough room anyway. Otherwise the last marks are the
